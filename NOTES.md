@@ -1,0 +1,18 @@
+# Notes
+
+## Open questions
+- **Who may connect?** SPEC.md names no accounts, so anyone who can reach the port may send batches
+  and answer for a stopped one. Listen only on the shop's own network.
+- **Does one stopped batch hold up the others?** SPEC.md says that "the batch" stops, so the others
+  go on printing.
+- **What if the technician finds the label that the printer couldn't vouch for?** Printing it again
+  would double it, and calling it done would be without the printer's evidence. So it's reported as
+  `kept`, which is counted apart from `done`.
+
+## Rules that must always hold
+1. No label comes out twice, unless a technician asks for it again.
+2. No label is skipped: a batch's labels come out in order, with the text that was sent.
+3. A label is never reported done without the printer's evidence.
+4. When the evidence is unclear, the batch stops, and stays stopped until a technician answers.
+5. A batch that was accepted is never lost, and sending it again doesn't print it again.
+6. The printer gets one frame at a time, and a damaged or repeated frame is never acted on.
