@@ -1,0 +1,102 @@
+// The technicians' protocol. These tests run the real main on a simulated network, disk and clock.
+import tasks
+import server/scenarios { close, power_loss, set_disk_fault, start, write_bytes }
+
+with scenarios
+
+fn with_server(scene: fn()) {
+  scenarios.run(main, settings: ["--listen", "127.0.0.1:8090", "--data", "data"], scene)
+}
+
+// Sends a request on the named connection, which stays open. Returns the reply, which is empty if
+// there wasn't one.
+fn send(connection: Str, request: Str) -> Text {
+  write_bytes(connection, "{request}\n", 10s).bytes().utf8_lossy().trim_end()
+}
+
+fn batch(name: Str, texts: [Str]) -> Text {
+  "BATCH {name}\n{texts.map(text => "LABEL {text}\n").join("")}END"
+}
+
+test "an accepted batch survives a power failure" {
+  with_server(() => {
+    expect send("before", batch("p1", ["X1:1", "Q1 16A"])) == "OK accepted 2"
+    power_loss()
+    start([])
+    expect send("after", "STATUS p1") == "OK p1 queued labels=2"
+    expect send("after", "STATUS p2") == "ERR missing"
+  })
+}
+
+test "a name can be sent again, but only with the same labels" {
+  with_server(() => {
+    expect send("ann", batch("p1", ["PE", "PE"])) == "OK accepted 2"
+    expect send("ann", batch("p1", ["PE", "PE"])) == "OK repeated 2"
+    expect send("ann", batch("p1", ["PE", "N"])) == "ERR conflict"
+    expect send("ann", batch("p1", ["PE"])) == "ERR conflict"
+    expect send("ann", batch("p", ["PE"])) == "OK accepted 1"
+    expect send("ann", batch("p", ["PE"])) == "OK repeated 1"
+    expect send("ann", batch("empty", [])) == "ERR size"
+  })
+}
+
+test "when technicians send the same batch at once, it's accepted once" {
+  with_server(() => {
+    replies = simulate(only: [], () => tasks.map_index(3, i => send("t{i}", batch("p1", ["N"]))))
+    expect replies.sorted() == ["OK accepted 1", "OK repeated 1", "OK repeated 1"]
+  })
+}
+
+test "a malformed request closes the connection, and nothing of it or after it is run" {
+  with_server(() => {
+    cases: List<(Text, Text)> = [
+      ("HELLO", "syntax"),
+      ("BATCH p/1\nLABEL N\nEND", "syntax"),
+      ("BATCH {"p".repeat(65)}\nLABEL N\nEND", "syntax"),
+      ("BATCH p1\nLABEL N\nL1\nEND", "syntax"),
+      ("BATCH p1\nLABEL N", "syntax"),
+      (batch("p1", ["N", "x".repeat(2_000)]), "syntax"),
+      (batch("p1", ["N", "x".repeat(201)]), "text"),
+      (batch("p1", ["N", " "]), "text"),
+      (batch("p1", ["N", "a\tb"]), "text"),
+    ]
+    for index, (request, reason) in cases {
+      reply = write_bytes("t{index}", "{request}\n{batch("p1", ["N"])}\n", 1s)
+      expect reply.bytes() == "ERR {reason}\n"
+      expect reply.is_closed()
+    }
+
+    expect write_bytes("latin", concat(["BATCH p1\nLABEL ", [0xb5], "\nEND\n"]), 1s).bytes()
+      == "ERR text\n"
+    expect send("ann", "STATUS p1") == "ERR missing"
+  })
+}
+
+test "a batch that's cut off before its END is dropped" {
+  with_server(() => {
+    expect send("ann", "BATCH p1\nLABEL N") == ""
+    close("ann")
+    expect send("ann", "STATUS p1") == "ERR missing"
+  })
+}
+
+test "a batch that can't be saved isn't accepted" {
+  with_server(() => {
+    set_disk_fault(:full)
+    expect send("ann", batch("p1", ["N"])) == "ERR storage"
+    expect send("ann", "STATUS p1") == "ERR missing"
+
+    set_disk_fault(:ok)
+    expect send("ann", batch("p1", ["N"])) == "OK accepted 1"
+  })
+}
+
+test "whatever fails, a batch is saved whole or not at all, and an accepted one is kept" {
+  with_server(() => {
+    request = batch("p1", ["L1", "L2", "L3"])
+    first = simulate(() => send("first", request))
+
+    second = send("second", request)
+    expect second == "OK repeated 3" or (second == "OK accepted 3" and first != second)
+  })
+}

@@ -1,0 +1,33 @@
+// Reads a technician's requests. README.md describes them.
+import server/listener
+import /share/label { BatchName, LabelText, max_batch_size }
+import ./rejection { Rejection }
+
+const max_line_size = 1_024
+
+pub type Request = submit(name: BatchName, texts: List<LabelText>) | status(name: BatchName)
+
+// After a Rejection, it isn't known where the next request begins.
+pub fn read(edit connection: listener.Connection) -> Request {
+  line = connection.read_line(max_line_size).utf8_lossy()
+  match line.words().list() {
+    ["BATCH", name] => :submit(parse_name(name), read_texts(edit connection))
+    ["STATUS", name] => :status(parse_name(name))
+    else => fail Rejection.syntax
+  }
+}
+
+fn parse_name(word: Str) -> BatchName { BatchName.of(word) else fail Rejection.syntax }
+
+// A batch only counts once its END has arrived, so one that's cut off prints nothing.
+fn read_texts(edit connection: listener.Connection) -> List<LabelText> {
+  var texts = List<LabelText>()
+  loop {
+    line = connection.read_line(max_line_size)
+    if line == "END" { return texts }
+    bytes = line.strip_prefix("LABEL ") else fail Rejection.syntax
+    if texts.size == max_batch_size { fail Rejection.size }
+    text = bytes.utf8() else fail Rejection.text
+    texts.push(LabelText.of(text) else fail Rejection.text)
+  }
+}

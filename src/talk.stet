@@ -1,0 +1,57 @@
+// Handles one technician's connection. A write gets its reply only once it's safely on disk, and a
+// read sees only what's on disk.
+import error
+import net
+import server/listener
+import server/rules
+import ./rejection { Rejection }
+import ./requests { Request }
+import ./state { database }
+
+pub const options: listener.Options = listener.Options {
+  idle_timeout: 10m,
+  shutdown_timeout: 4s,
+  files_per_connection: 0,
+  memory_per_connection: 8 << 20,  // This covers the largest batch.
+}
+
+pub fn handle_connection(edit connection: listener.Connection) {
+  loop {
+    connection.mark_idle()  // A shutdown doesn't wait for a connection that is between requests.
+
+    // A malformed request closes the connection, so that the rest of it isn't run as requests.
+    request = requests.read(edit connection) catch Rejection(reason) {
+      return connection.send("ERR {reason.name}\n")
+    }
+
+    reply = respond(request) catch e {
+      match e {
+        Rejection(reason) => "ERR {reason.name}"
+        error.Error(failure) => {
+          Log.line("the store failed: {failure}")
+          "ERR storage"
+        }
+      }
+    }
+
+    connection.send("{reply}\n")
+  }
+}
+
+pub fn send_goodbye(socket: net.Conn, reason: listener.EndReason) {
+  match reason {
+    :full => _ = Net.write(socket, "ERR busy\n")
+    :too_long => _ = Net.write(socket, "ERR syntax\n")
+    :draining | :idle | :stopped(_) | :closed | :aborted => {}
+  }
+}
+
+fn respond(request: Request) -> Text {
+  match request {
+    :submit(name, texts) => {
+      submitted = database.change(rules.no_caller(), (state, _) => state.submit(name, texts))
+      "OK {submitted.name} {texts.size}"
+    }
+    :status(name) => "OK {name} queued labels={database.state().batch(name).size}"
+  }
+}
