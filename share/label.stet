@@ -12,6 +12,12 @@ pub type LabelNumber = Int where 1 <= it <= max_batch_size
 // What a label says. It has no control characters, so it can't break a line or a frame.
 pub type LabelText = Text where is_label_text(it)
 
+// The identifier of one physical label. No two have the same.
+pub type BlankId = Text where is_word(it)
+
+// One label to print. Two labels may have the same text, so the batch and number tell them apart.
+pub data Job { batch: BatchName, number: LabelNumber, text: LabelText }
+
 fn is_word(text: Str) -> Bool {
   1 <= text.size <= max_word_size
     and text.bytes.all(c => c is 'a'..='z' | 'A'..='Z' | '0'..='9' | '-' | '_' | '.')

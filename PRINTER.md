@@ -1,0 +1,36 @@
+# The printer link
+
+The spooler connects to the printer over TCP. It sends one frame, and waits for the printer's reply
+before it sends another.
+
+## Frames
+A frame is one line of UTF-8, of at most 512 bytes, which ends with a newline:
+
+    CHECKSUM SEQUENCE MESSAGE
+
+CHECKSUM is the CRC-32 (as in zlib) of all that follows the first space, without the newline, as
+eight lower-case hex digits. SEQUENCE counts the spooler's frames from 1 on each connection, and a
+reply has the number of the frame that it answers. Both sides drop a damaged frame without a word.
+
+## Messages
+Fields are separated by single spaces. A blank's identifier has 1 to 64 letters, digits, `-`, `_` or
+`.`, and `*` stands for no blank.
+
+| From | Message | Meaning |
+|-|-|-|
+| Spooler | `ASK blank` | Which blank is loaded, and what did you print on this one? It may be `*`. |
+| Spooler | `PRINT blank batch number text` | Print the text, but only if this very blank is loaded. |
+| Printer | `REPORT loaded blank` | `loaded` is next, and I have no record of printing on `blank`. |
+| Printer | `REPORT loaded blank batch number text` | `loaded` is next, and this is what I printed on `blank`. |
+
+A REPORT acknowledges either command.
+
+## What a printer has to do
+1. Print only on the blank that the command names, and only if it's loaded.
+2. Report a blank as loaded only while it's untouched. One that has jammed is no longer loaded.
+3. Report a blank as printed only once its label has come out whole. A printer that loses its record
+   is safe, but a batch may stop.
+4. Finish one command before it starts the next, even if they came on different connections.
+5. Ignore a frame unless it's newer than each that it has acted on. A frame is newer if its
+   connection was opened later, or on the same connection, if its number is higher. So a PRINT that
+   was repeated or held up can't take effect after the printer has said that it didn't print.

@@ -1,0 +1,69 @@
+// What the spooler and the printer say to each other, inside frames. PRINTER.md describes it.
+import ./label { BatchName, BlankId, Job, LabelNumber, LabelText }
+
+// This stands for no blank, and can't be an identifier.
+const no_blank = "*"
+
+pub type Command =
+  | ask(about: BlankId?)
+  | print(on: BlankId, job: Job)  // The printer does nothing unless this very blank is loaded.
+
+// The printer acknowledges every command with a report.
+pub data Report {
+  loaded: BlankId?,  // The untouched blank that's next, or none if the printer is out of them.
+  about: BlankId?,   // The blank that the command named.
+  printed: Job?,     // What the printer's record says that it printed on that blank.
+}
+
+pub fn Command.encode(self) -> Text {
+  match self {
+    :ask(about) => "ASK {about else no_blank}"
+    :print(on, job) => "PRINT {on} {encode_job(job)}"
+  }
+}
+
+pub fn decode_command(message: Str) -> Command? {
+  var rest = message
+  match next_field(edit rest) {
+    "ASK" => :ask(decode_optional_blank(rest) catch _ { return none })
+    "PRINT" => :print(try BlankId.of(next_field(edit rest)), try decode_job(rest))
+    else => none
+  }
+}
+
+pub fn Report.encode(self) -> Text {
+  blanks = "REPORT {@loaded else no_blank} {@about else no_blank}"
+  if @printed is some(job) { "{blanks} {encode_job(job)}" } else { blanks }
+}
+
+pub fn decode_report(message: Str) -> Report? {
+  var rest = message
+  if next_field(edit rest) != "REPORT" { return none }
+  loaded = decode_optional_blank(next_field(edit rest)) catch _ { return none }
+  about = decode_optional_blank(next_field(edit rest)) catch _ { return none }
+  if rest.is_empty() { return Report { loaded, about, printed: none } }
+  Report { loaded, about, printed: try decode_job(rest) }
+}
+
+fn encode_job(job: Job) -> Text { "{job.batch} {job.number} {job.text}" }
+
+fn decode_job(fields: Str) -> Job? {
+  var rest = fields
+  batch = try BatchName.of(next_field(edit rest))
+  number = try LabelNumber.of(try next_field(edit rest).parse_digits(10))
+  Job { batch, number, text: try LabelText.of(rest) }
+}
+
+type NotABlank {}
+
+fn decode_optional_blank(field: Str) -> BlankId? {
+  if field == no_blank { return none }
+  some(BlankId.of(field) else fail NotABlank {})
+}
+
+// Fields are split at single spaces, so a label's text, which comes last, keeps all of its own.
+fn next_field(edit rest: Str) -> Str {
+  (field, after) = rest.cut(' ')
+  rest = after else ""
+  field
+}
