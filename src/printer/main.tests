@@ -1,0 +1,39 @@
+// These tests play the spooler, against the real main on a simulated network.
+import server/scenarios { checkpoint, write_bytes }
+import /share/frame { Frame }
+
+with scenarios
+
+fn with_printer(flags: [Str], scene: fn()) {
+  settings: List<Str> = ["--listen", "127.0.0.1:8090", "--roll", "R"]
+  scenarios.run(main, settings: settings + flags, scene)
+}
+
+fn framed(sequence: Int, message: Str) -> Text { frame.encode(Frame { sequence, message }) }
+
+fn send(connection: Str, line: Str) -> Text {
+  write_bytes(connection, line, 1s).bytes().utf8_lossy()
+}
+
+test "a label comes out once, however its frame is damaged or repeated" {
+  with_printer([], () => {
+    since = checkpoint()
+    print = framed(2, "PRINT R-1 p1 1 X1:1")
+    expect send("link", framed(1, "ASK *")) == framed(1, "REPORT R-1 *")
+    expect send("link", print.replace("X1:1", "X1:7")) == ""
+    expect send("link", "{"x".repeat(600)}\n") == ""
+    expect send("link", print + print) == framed(2, "REPORT R-2 R-1 p1 1 X1:1")
+    expect since.output() == "R-1 p1 1 X1:1\n"
+  })
+}
+
+test "a print that's overtaken by a question on a later connection never happens" {
+  with_printer(["--print-time", "3s"], () => {
+    since = checkpoint()
+    expect send("first", framed(1, "PRINT R-1 p1 1 N")) == ""
+    expect send("second", framed(1, "ASK R-1")) == framed(1, "REPORT R-1 R-1")
+    scenarios.wait(5s)
+    expect send("second", framed(2, "ASK R-1")) == framed(2, "REPORT R-1 R-1")
+    expect since.output() == ""
+  })
+}
