@@ -1,9 +1,116 @@
-// One batch, and how far it has got.
+// One batch, and the rules for moving it along. It works on one label at a time, its *current* one,
+// and other modules can't write its fields.
 import server/store
-import /share/label { LabelNumber }
+import /share/label { BlankId, Job, LabelNumber }
+import /share/message { Report }
 
-pub type Batch { pub readonly size: LabelNumber }
+// Why the printer's evidence about a blank is unclear.
+pub type Doubt =
+  | no_record      // It's no longer loaded, and the printer has no record of printing on it.
+  | still_loaded   // The printer says that it's printed, and also that it's loaded next.
+  | another_label  // The printer says that it printed something else on it.
+
+// Where the current label stands.
+pub type Stage =
+  | waiting                  // It has no blank yet, so it can't have come out.
+  | sent(BlankId)            // It may have come out on this blank.
+  | stopped(BlankId, Doubt)  // The same, and the printer can't tell.
+
+pub type Batch {
+  pub readonly size: LabelNumber,
+  pub readonly done: Size = 0,
+  pub readonly stage: Stage = :waiting,
+} where done <= size and (done < size or stage is :waiting)
 
 pub Batch is store.Row
+pub Batch is Equal
 
 pub fn Batch.new(size: LabelNumber) -> Batch { Batch { size } }
+
+// How many labels are behind the current one.
+pub fn Batch.finished(self) -> Size { @done }
+
+// Returns none once every label is finished.
+pub fn Batch.current(self) -> LabelNumber? {
+  if @finished() < @size { @finished() + 1 } else { none }
+}
+
+// Whether the spooler can work on it now.
+pub fn Batch.is_ready(self) -> Bool { @current() is not none and @stage is not :stopped(_, _) }
+
+// The blank that the current label may have come out on.
+pub fn Batch.blank(self) -> BlankId? {
+  match @stage {
+    :waiting => none
+    :sent(blank) | :stopped(blank, _) => blank
+  }
+}
+
+// What came of a report.
+pub type Step =
+  | print(BlankId)  // The current label is to be sent, for this blank.
+  | done(BlankId)   // It came out on this blank.
+  | stop(Doubt)
+  | out_of_blanks
+  | ignored  // The report is about something else, or the batch isn't ready.
+
+// Acts on the printer's latest report. `job` is the current label.
+pub fn Batch.hear(edit self, job: Job, report: Report) -> Step {
+  // **Done takes evidence.** A label is done exactly when the printer says that this very label is
+  // on the blank that it was sent for, and that the blank has left the roll.
+  claim (result is :done(_))
+    == (old @stage is :sent(blank)
+      and report.about == blank
+      and report.printed == job
+      and report.loaded != blank)
+  claim if result is :done(blank) { old @stage == :sent(blank) }
+  claim @done == old @done + if result is :done(_) { 1 } else { 0 }
+
+  // **No second copy.** A label is only sent for the blank that's loaded, which the batch then
+  // remembers. It's only sent again for that same blank, if the printer says that it's unprinted.
+  claim if result is :print(blank) {
+    report.loaded == blank
+      and @stage == :sent(blank)
+      and (old @stage is :waiting
+        or (old @stage == :sent(blank) and report.about == blank and report.printed is none))
+  }
+
+  // **Unclear evidence stops the batch.** Any report on its blank that isn't one of those two does.
+  claim if old @stage is :sent(blank) and report.about == blank {
+    (result is :print(_)) == (report.loaded == blank and report.printed is none)
+      and (result is :print(_) | :done(_) or (@stage is :stopped(at, _) and at == blank))
+  }
+
+  // Nothing that the printer says moves a batch that has stopped.
+  claim if old @stage is :stopped(_, _) { result is :ignored and self == old self }
+
+  if not @is_ready() { return :ignored }
+  :sent(blank) = @stage else {
+    loaded = report.loaded else return :out_of_blanks
+    @stage = :sent(loaded)
+    return :print(loaded)
+  }
+
+  if report.about != blank { return :ignored }
+  step = judge(blank, job, report)
+  match step {
+    :done(_) => {
+      @stage = :waiting
+      @done += 1
+    }
+    :stop(doubt) => @stage = :stopped(blank, doubt)
+    :print(_) | :out_of_blanks | :ignored => {}
+  }
+
+  step
+}
+
+// Decides from the printer's report on a blank whether the job came out on it.
+fn judge(blank: BlankId, job: Job, report: Report) -> Step {
+  is_loaded = report.loaded == blank
+  match report.printed {
+    none => if is_loaded { :print(blank) } else { :stop(:no_record) }
+    some(_) if is_loaded => :stop(:still_loaded)
+    some(printed) => if printed == job { :done(blank) } else { :stop(:another_label) }
+  }
+}
