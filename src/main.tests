@@ -1,21 +1,13 @@
 // The technicians' protocol. These tests run the real main on a simulated network, disk and clock.
 import tasks
 import server/scenarios { close, power_loss, set_disk_fault, start, write_bytes }
+import ./helpers { batch, send }
 
 with scenarios
 
+// No printer answers in these tests, so every batch stays in the queue.
 fn with_server(scene: fn()) {
-  scenarios.run(main, settings: ["--listen", "127.0.0.1:8090", "--data", "data"], scene)
-}
-
-// Sends a request on the named connection, which stays open. Returns the reply, which is empty if
-// there wasn't one.
-fn send(connection: Str, request: Str) -> Text {
-  write_bytes(connection, "{request}\n", 10s).bytes().utf8_lossy().trim_end()
-}
-
-fn batch(name: Str, texts: [Str]) -> Text {
-  "BATCH {name}\n{texts.map(text => "LABEL {text}\n").join("")}END"
+  scenarios.run(main, settings: helpers.flags("127.0.0.1"), scene)
 }
 
 test "an accepted batch survives a power failure" {
@@ -23,7 +15,7 @@ test "an accepted batch survives a power failure" {
     expect send("before", batch("p1", ["X1:1", "Q1 16A"])) == "OK accepted 2"
     power_loss()
     start([])
-    expect send("after", "STATUS p1") == "OK p1 queued labels=2"
+    expect send("after", "STATUS p1") == "OK p1 queued labels=2 done=0"
     expect send("after", "STATUS p2") == "ERR missing"
   })
 }

@@ -1,16 +1,31 @@
 // The stored data, and the rules that every change to it has to follow.
 import server/saved_state
 import server/store
-import /share/label { BatchName, LabelNumber, LabelText }
-import ./batch { Batch }
+import /share/label { BatchName, BlankId, Job, LabelNumber, LabelText }
+import /share/message { Report }
+import ./batch { Batch, Step }
 import ./rejection { Rejection }
 
-pub data Label { text: LabelText }
+// How a label was finished, and on which blank.
+pub type Outcome = done(BlankId)
+
+pub data Label { text: LabelText, outcome: Outcome? = none }
+
+// The batches that are ready are printed in the order of their turns.
+pub data Entry { turn: Int, batch: Batch }
+data EntryIndexes { line: store.Index<Int> }
+
+EntryIndexes is store.Indexes<BatchName, Entry> {
+  fn add_keys(edit self, _name: BatchName, entry: Entry) {
+    if entry.batch.is_ready() { @line.add_unique(entry.turn) }
+  }
+}
 
 pub type State {
-  batches: store.Table<BatchName, Batch> = store.Table(),
+  batches: store.Table<BatchName, Entry, store.InMemory, EntryIndexes> = store.Table(),
   // Nothing is ever removed, so the labels are kept on disk.
   labels: store.Table<(BatchName, LabelNumber), Label, store.OnDisk> = store.Table(),
+  turns_given: Int = 0,
 }
 
 pub State is store.Tables
@@ -25,11 +40,24 @@ pub State is saved_state.Stored {
       (_, was, now) => was is none or was?.text == now?.text,
     )
     tx.guard_rule("a label is never removed or reworded", texts_are_fixed)
+
+    outcomes_are_fixed = after.labels.all_old_rows(before.labels, was => was.outcome is none)
+    tx.guard_rule("a label that's finished stays as it is", outcomes_are_fixed)
+
+    none_is_skipped = after.batches.all_changes(before.batches, (name, was, now) => {
+      passed = was?.batch.finished() else 0
+      now is some(entry)
+        and (entry.batch.finished() == passed
+          or (entry.batch.finished() == passed + 1
+            and after.labels.get((name, passed + 1))?.outcome is not none))
+    })
+
+    tx.guard_rule("a batch only moves past one label, which is finished", none_is_skipped)
   }
 }
 
 pub fn State.batch(self, name: BatchName) -> Batch {
-  @batches.get(name) else fail Rejection.missing
+  @batches.get(name)?.batch else fail Rejection.missing
 }
 
 pub fn State.labels_of(self, name: BatchName) -> List<Label> { @labels.all().under(name).values() }
@@ -44,7 +72,46 @@ pub fn State.submit(edit self, name: BatchName, texts: [LabelText]) -> Submitted
     return :repeated
   }
 
-  @batches.insert(name, Batch(size))
+  @batches.insert(name, Entry { turn: @next_turn(), batch: Batch(size) })
   for index, text in texts { @labels.insert((name, index + 1), Label { text }) }
   :accepted
+}
+
+fn State.next_turn(edit self) -> Int {
+  @turns_given += 1
+  @turns_given
+}
+
+// ## Printing
+
+pub data Named { name: BatchName, batch: Batch }
+
+// Only `hear` takes a batch from the front of the line, and others join at its end.
+pub fn State.first_in_line(self) -> Named? {
+  (name, entry) = try @batches.all_by(it => it.line).limit(1).to_list().first()
+  Named { name, batch: entry.batch }
+}
+
+// A label, and what the printer's report meant for it.
+pub data Heard { job: Job, step: Step }
+
+// Acts on the printer's latest report, for the first label in line. The line can be empty if the
+// caller's previous change seemed to fail, but was saved after all.
+pub fn State.hear(edit self, report: Report) -> Heard? {
+  Named { name, batch: before } = try @first_in_line()
+  number = before.current() else panic("a batch that's in line is unfinished")
+  label = @labels.get((name, number)) else panic("a batch has all of its labels")
+  job = Job { batch: name, number, text: label.text }
+
+  var batch = before
+  step = batch.hear(job, report)
+  if batch != before {
+    _ = @batches.update(name, entry => { entry.batch = batch })
+  }
+
+  if step is :done(blank) {
+    @labels.put((name, number), Label { ..label, outcome: :done(blank) })
+  }
+
+  Heard { job, step }
 }

@@ -5,6 +5,7 @@ import net
 import server/listener
 import server/rules
 import ./rejection { Rejection }
+import ./replies
 import ./requests { Request }
 import ./state { database }
 
@@ -52,6 +53,6 @@ fn respond(request: Request) -> Text {
       submitted = database.change(rules.no_caller(), (state, _) => state.submit(name, texts))
       "OK {submitted.name} {texts.size}"
     }
-    :status(name) => "OK {name} queued labels={database.state().batch(name).size}"
+    :status(name) => "OK {replies.status(name, database.state().batch(name))}"
   }
 }

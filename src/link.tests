@@ -1,0 +1,111 @@
+// These tests play the printer by hand, and check each frame that the real spooler sends it.
+import server/scenarios { listen_at, power_loss, set_disk_fault, start, write_bytes }
+import ./helpers { batch, send }
+import ./main
+
+with scenarios
+
+fn framed(sequence: Int, text: Str) -> Text { frame.encode(Frame { sequence, message: text }) }
+
+// Sends text to the spooler, and returns what it sends back within a second.
+fn answer(text: Str) -> Text { write_bytes("printer", text, 1s).bytes().utf8_lossy() }
+
+// Returns the first frame on the spooler's next connection.
+fn reconnection() -> Text {
+  listen_at("printer", 9100)
+  write_bytes("printer", "", 10s).bytes().utf8_lossy()
+}
+
+// Runs the scene once the spooler has opened a batch of two labels by asking what's loaded.
+fn with_batch(scene: fn()) {
+  scenarios.run(main.main, settings: helpers.flags("127.0.0.1"), () => {
+    listen_at("printer", 9100)
+    expect send("ann", batch("p1", ["L1", "L2"])) == "OK accepted 2"
+    expect answer("") == framed(1, "ASK *")
+    scene()
+  })
+}
+
+fn start_first_label() {
+  expect answer(framed(1, "REPORT A *")) == framed(2, "PRINT A p1 1 L1")
+}
+
+test "each frame waits for the acknowledgment of the one before" {
+  with_batch(() => {
+    expect answer("") == ""
+    start_first_label()
+    expect answer("") == ""
+    expect send("ann", "STATUS p1") == "OK p1 queued labels=2 done=0"
+    expect answer(framed(2, "REPORT B A p1 1 L1")) == framed(3, "ASK *")
+    expect answer(framed(3, "REPORT B *")) == framed(4, "PRINT B p1 2 L2")
+    expect answer(framed(4, "REPORT * B p1 2 L2")) == ""
+    expect send("ann", "STATUS p1") == "OK p1 finished labels=2 done=2"
+  })
+}
+
+test "a reply that's damaged, repeated or misnumbered is no acknowledgment" {
+  with_batch(() => {
+    start_first_label()
+    printed = "REPORT B A p1 1 L1"
+    expect answer(framed(2, printed).replace(" B ", " C ")) == ""
+    expect answer(framed(1, "REPORT A *") + framed(1, printed) + framed(3, printed)) == ""
+    expect send("ann", "STATUS p1") == "OK p1 queued labels=2 done=0"
+    expect answer(framed(2, printed)) == framed(3, "ASK *")
+  })
+}
+
+test "without an acknowledgment, the spooler asks on a new connection once its time is up" {
+  with_batch(() => {
+    start_first_label()
+    listen_at("later", 9100)
+    expect write_bytes("later", "", 4s).bytes() == ""
+    expect write_bytes("later", "", 2s).bytes() == framed(1, "ASK A")
+    expect write_bytes("printer", "", 1s).is_closed()
+  })
+}
+
+test "a label that came out isn't sent again" {
+  with_batch(() => {
+    start_first_label()
+    expect reconnection() == framed(1, "ASK A")
+    expect answer(framed(1, "REPORT B A p1 1 L1")) == framed(2, "ASK *")
+    expect send("ann", "STATUS p1") == "OK p1 queued labels=2 done=1"
+  })
+}
+
+test "a label that didn't come out is sent again, for the same blank" {
+  with_batch(() => {
+    start_first_label()
+    expect reconnection() == framed(1, "ASK A")
+    expect answer(framed(1, "REPORT A A")) == framed(2, "PRINT A p1 1 L1")
+  })
+}
+
+test "unclear evidence stops the batch, and nothing more is sent" {
+  with_batch(() => {
+    start_first_label()
+    expect reconnection() == framed(1, "ASK A")
+    expect answer(framed(1, "REPORT B A")) == ""
+    expect reconnection() == ""
+    expect send("ann", "STATUS p1") == "OK p1 stopped labels=2 done=0 label=1 blank=A why=no_record"
+  })
+}
+
+test "after a power failure, the spooler asks about the blank that it had sent a label for" {
+  with_batch(() => {
+    start_first_label()
+    power_loss()
+    start([])
+    expect reconnection() == framed(1, "ASK A")
+  })
+}
+
+test "a label isn't sent until its blank has been saved" {
+  with_batch(() => {
+    set_disk_fault(:full)
+    expect answer(framed(1, "REPORT A *")) == ""
+    set_disk_fault(:ok)
+    expect reconnection() == framed(1, "ASK *")
+    start_first_label()
+  })
+}
