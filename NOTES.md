@@ -16,3 +16,7 @@
 4. When the evidence is unclear, the batch stops, and stays stopped until a technician answers.
 5. A batch that was accepted is never lost, and sending it again doesn't print it again.
 6. The printer gets one frame at a time, and a damaged or repeated frame is never acted on.
+
+## Other rules
+- Batches are printed one at a time, in the order that they were accepted. One that goes on after a
+  stop joins the end of the line.

@@ -18,9 +18,10 @@ pub type Stage =
 
 pub type Batch {
   pub readonly size: LabelNumber,
-  pub readonly done: Size = 0,
+  pub readonly done: Size = 0,  // The labels that the printer has vouched for.
+  pub readonly kept: Size = 0,  // Those that only a technician has.
   pub readonly stage: Stage = :waiting,
-} where done <= size and (done < size or stage is :waiting)
+} where done + kept <= size and (done + kept < size or stage is :waiting)
 
 pub Batch is store.Row
 pub Batch is Equal
@@ -28,7 +29,7 @@ pub Batch is Equal
 pub fn Batch.new(size: LabelNumber) -> Batch { Batch { size } }
 
 // How many labels are behind the current one.
-pub fn Batch.finished(self) -> Size { @done }
+pub fn Batch.finished(self) -> Size { @done + @kept }
 
 // Returns none once every label is finished.
 pub fn Batch.current(self) -> LabelNumber? {
@@ -65,6 +66,7 @@ pub fn Batch.hear(edit self, job: Job, report: Report) -> Step {
       and report.loaded != blank)
   claim if result is :done(blank) { old @stage == :sent(blank) }
   claim @done == old @done + if result is :done(_) { 1 } else { 0 }
+  claim @kept == old @kept and @size == old @size
 
   // **No second copy.** A label is only sent for the blank that's loaded, which the batch then
   // remembers. It's only sent again for that same blank, if the printer says that it's unprinted.
@@ -113,4 +115,27 @@ fn judge(blank: BlankId, job: Job, report: Report) -> Step {
     some(_) if is_loaded => :stop(:still_loaded)
     some(printed) => if printed == job { :done(blank) } else { :stop(:another_label) }
   }
+}
+
+// What a technician found when they looked for a stopped batch's label.
+pub type Verdict =
+  | keep     // It's good.
+  | reprint  // It isn't there, or it's spoiled and has been thrown away.
+
+// Lets a stopped batch go on. The technician has to name the label and the blank that they looked
+// for, so a verdict that's repeated or late isn't taken for one on a later stop. Returns false if
+// the batch isn't stopped there.
+pub fn Batch.resolve(edit self, number: LabelNumber, blank: BlankId, verdict: Verdict) -> Bool {
+  claim result == (old @stage is :stopped(at, _) and at == blank and number == old @finished() + 1)
+  claim if result { @stage is :waiting } else { self == old self }
+
+  // A technician's word never makes a label done.
+  claim @done == old @done and @size == old @size
+  claim @kept == old @kept + if result and verdict is :keep { 1 } else { 0 }
+
+  :stopped(stopped_at, _) = @stage else return false
+  if stopped_at != blank or @current() != number { return false }
+  @stage = :waiting
+  if verdict is :keep { @kept += 1 }
+  true
 }

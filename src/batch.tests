@@ -45,3 +45,16 @@ test "a finished batch prints nothing more" {
   var batch = Batch { size: 1, done: 1 }
   expect batch.hear(job, report("R-2", none)) == :ignored
 }
+
+test "a verdict only counts for the stop that it names" {
+  var batch = sent_for_first_blank()
+  verdict = each(Verdict.all)
+  expect not batch.resolve(1, "R-1", verdict)
+
+  expect batch.hear(job, report("R-2", none)) == :stop(:no_record)
+  expect batch.hear(job, report("R-2", job)) == :ignored
+  expect not batch.resolve(2, "R-1", verdict) and not batch.resolve(1, "R-2", verdict)
+  expect batch.resolve(1, "R-1", verdict)
+  expect not batch.resolve(1, "R-1", verdict)
+  expect batch.done == 0 and batch.current() == if verdict is :keep { 2 } else { 1 }
+}

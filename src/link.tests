@@ -1,4 +1,5 @@
 // These tests play the printer by hand, and check each frame that the real spooler sends it.
+import tasks
 import server/scenarios { listen_at, power_loss, set_disk_fault, start, write_bytes }
 import ./helpers { batch, send }
 import ./main
@@ -35,11 +36,11 @@ test "each frame waits for the acknowledgment of the one before" {
     expect answer("") == ""
     start_first_label()
     expect answer("") == ""
-    expect send("ann", "STATUS p1") == "OK p1 queued labels=2 done=0"
+    expect send("ann", "STATUS p1") == "OK p1 queued labels=2 done=0 kept=0"
     expect answer(framed(2, "REPORT B A p1 1 L1")) == framed(3, "ASK *")
     expect answer(framed(3, "REPORT B *")) == framed(4, "PRINT B p1 2 L2")
     expect answer(framed(4, "REPORT * B p1 2 L2")) == ""
-    expect send("ann", "STATUS p1") == "OK p1 finished labels=2 done=2"
+    expect send("ann", "STATUS p1") == "OK p1 finished labels=2 done=2 kept=0"
   })
 }
 
@@ -49,7 +50,7 @@ test "a reply that's damaged, repeated or misnumbered is no acknowledgment" {
     printed = "REPORT B A p1 1 L1"
     expect answer(framed(2, printed).replace(" B ", " C ")) == ""
     expect answer(framed(1, "REPORT A *") + framed(1, printed) + framed(3, printed)) == ""
-    expect send("ann", "STATUS p1") == "OK p1 queued labels=2 done=0"
+    expect send("ann", "STATUS p1") == "OK p1 queued labels=2 done=0 kept=0"
     expect answer(framed(2, printed)) == framed(3, "ASK *")
   })
 }
@@ -69,7 +70,7 @@ test "a label that came out isn't sent again" {
     start_first_label()
     expect reconnection() == framed(1, "ASK A")
     expect answer(framed(1, "REPORT B A p1 1 L1")) == framed(2, "ASK *")
-    expect send("ann", "STATUS p1") == "OK p1 queued labels=2 done=1"
+    expect send("ann", "STATUS p1") == "OK p1 queued labels=2 done=1 kept=0"
   })
 }
 
@@ -87,7 +88,8 @@ test "unclear evidence stops the batch, and nothing more is sent" {
     expect reconnection() == framed(1, "ASK A")
     expect answer(framed(1, "REPORT B A")) == ""
     expect reconnection() == ""
-    expect send("ann", "STATUS p1") == "OK p1 stopped labels=2 done=0 label=1 blank=A why=no_record"
+    expect send("ann", "STATUS p1")
+      == "OK p1 stopped labels=2 done=0 kept=0 label=1 blank=A why=no_record"
   })
 }
 
@@ -107,5 +109,60 @@ test "a label isn't sent until its blank has been saved" {
     set_disk_fault(:ok)
     expect reconnection() == framed(1, "ASK *")
     start_first_label()
+  })
+}
+
+// ## Stopped batches
+
+fn stop_first_label() {
+  start_first_label()
+  expect answer(framed(2, "REPORT B A")) == ""
+}
+
+test "a label that the technician keeps isn't printed again, and isn't called done" {
+  with_batch(() => {
+    stop_first_label()
+    expect send("ann", "KEEP p1 1 A") == "OK p1 queued labels=2 done=0 kept=1"
+    expect reconnection() == framed(1, "ASK *")
+    expect answer(framed(1, "REPORT B *")) == framed(2, "PRINT B p1 2 L2")
+    expect answer(framed(2, "REPORT C B p1 2 L2")) == ""
+    expect send("ann", "STATUS p1") == "OK p1 finished labels=2 done=1 kept=1"
+  })
+}
+
+test "a reprint goes on a new blank, and a repeat of that request doesn't answer a later stop" {
+  with_batch(() => {
+    stop_first_label()
+    expect send("ann", "REPRINT p1 1 A") == "OK p1 queued labels=2 done=0 kept=0"
+    expect reconnection() == framed(1, "ASK *")
+    expect answer(framed(1, "REPORT B *")) == framed(2, "PRINT B p1 1 L1")
+    expect answer(framed(2, "REPORT C B p9 1 L1")) == ""
+
+    expect send("ann", "REPRINT p1 1 A") == "ERR stale"
+    expect send("ann", "REPRINT p2 1 B") == "ERR missing"
+    expect send("ann", "STATUS p1")
+      == "OK p1 stopped labels=2 done=0 kept=0 label=1 blank=B why=another_label"
+  })
+}
+
+test "when technicians answer for the same stop at once, only one of them counts" {
+  with_batch(() => {
+    stop_first_label()
+    replies =
+      simulate(only: [], () => tasks.map(["KEEP", "REPRINT"], word => send(word, "{word} p1 1 A")))
+    expect replies == ["OK p1 queued labels=2 done=0 kept=1", "ERR stale"]
+      or replies == ["ERR stale", "OK p1 queued labels=2 done=0 kept=0"]
+  })
+}
+
+test "other batches pass one that has stopped, and it doesn't cut into them when it goes on" {
+  with_batch(() => {
+    expect send("bo", batch("p2", ["N"])) == "OK accepted 1"
+    start_first_label()
+    expect answer(framed(2, "REPORT B A")) == framed(3, "ASK *")
+    expect send("ann", "REPRINT p1 1 A").starts_with("OK")
+    expect answer(framed(3, "REPORT B *")) == framed(4, "PRINT B p2 1 N")
+    expect answer(framed(4, "REPORT C B p2 1 N")) == framed(5, "ASK *")
+    expect answer(framed(5, "REPORT C *")) == framed(6, "PRINT C p1 1 L1")
   })
 }

@@ -15,7 +15,7 @@ test "an accepted batch survives a power failure" {
     expect send("before", batch("p1", ["X1:1", "Q1 16A"])) == "OK accepted 2"
     power_loss()
     start([])
-    expect send("after", "STATUS p1") == "OK p1 queued labels=2 done=0"
+    expect send("after", "STATUS p1") == "OK p1 queued labels=2 done=0 kept=0"
     expect send("after", "STATUS p2") == "ERR missing"
   })
 }
@@ -43,6 +43,8 @@ test "a malformed request closes the connection, and nothing of it or after it i
   with_server(() => {
     cases: List<(Text, Text)> = [
       ("HELLO", "syntax"),
+      ("KEEP p1 0 A", "syntax"),
+      ("REPRINT p1 1 *", "syntax"),
       ("BATCH p/1\nLABEL N\nEND", "syntax"),
       ("BATCH {"p".repeat(65)}\nLABEL N\nEND", "syntax"),
       ("BATCH p1\nLABEL N\nL1\nEND", "syntax"),

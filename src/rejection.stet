@@ -5,3 +5,4 @@ pub type Rejection =
   | size      // The batch has no labels, or too many.
   | conflict  // Another batch has that name, and different labels.
   | missing   // There's no such batch.
+  | stale     // The batch isn't stopped at that label and blank.

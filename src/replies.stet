@@ -3,7 +3,7 @@ import /share/label { BatchName }
 import ./batch { Batch }
 
 pub fn status(name: BatchName, batch: Batch) -> Text {
-  counts = "labels={batch.size} done={batch.done}"
+  counts = "labels={batch.size} done={batch.done} kept={batch.kept}"
   number = batch.current() else return "{name} finished {counts}"
   match batch.stage {
     :waiting | :sent(_) => "{name} queued {counts}"

@@ -1,11 +1,15 @@
 // Reads a technician's requests. README.md describes them.
 import server/listener
-import /share/label { BatchName, LabelText, max_batch_size }
+import /share/label { BatchName, BlankId, LabelNumber, LabelText, max_batch_size }
+import ./batch { Verdict }
 import ./rejection { Rejection }
 
 const max_line_size = 1_024
 
-pub type Request = submit(name: BatchName, texts: List<LabelText>) | status(name: BatchName)
+pub type Request =
+  | submit(name: BatchName, texts: List<LabelText>)
+  | status(name: BatchName)
+  | resolve(name: BatchName, number: LabelNumber, blank: BlankId, verdict: Verdict)
 
 // After a Rejection, it isn't known where the next request begins.
 pub fn read(edit connection: listener.Connection) -> Request {
@@ -13,11 +17,23 @@ pub fn read(edit connection: listener.Connection) -> Request {
   match line.words().list() {
     ["BATCH", name] => :submit(parse_name(name), read_texts(edit connection))
     ["STATUS", name] => :status(parse_name(name))
+    ["KEEP", name, number, blank] => parse_verdict(name, number, blank, :keep)
+    ["REPRINT", name, number, blank] => parse_verdict(name, number, blank, :reprint)
     else => fail Rejection.syntax
   }
 }
 
 fn parse_name(word: Str) -> BatchName { BatchName.of(word) else fail Rejection.syntax }
+
+fn parse_verdict(name: Str, digits: Str, blank: Str, verdict: Verdict) -> Request {
+  number = digits.parse_digits(10) else fail Rejection.syntax
+  :resolve(
+    parse_name(name),
+    LabelNumber.of(number) else fail Rejection.syntax,
+    BlankId.of(blank) else fail Rejection.syntax,
+    verdict,
+  )
+}
 
 // A batch only counts once its END has arrived, so one that's cut off prints nothing.
 fn read_texts(edit connection: listener.Connection) -> List<LabelText> {

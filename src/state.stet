@@ -3,11 +3,11 @@ import server/saved_state
 import server/store
 import /share/label { BatchName, BlankId, Job, LabelNumber, LabelText }
 import /share/message { Report }
-import ./batch { Batch, Step }
+import ./batch { Batch, Step, Verdict }
 import ./rejection { Rejection }
 
 // How a label was finished, and on which blank.
-pub type Outcome = done(BlankId)
+pub type Outcome = done(BlankId) | kept(BlankId)
 
 pub data Label { text: LabelText, outcome: Outcome? = none }
 
@@ -77,6 +77,26 @@ pub fn State.submit(edit self, name: BatchName, texts: [LabelText]) -> Submitted
   :accepted
 }
 
+// The batch goes to the end of the line, so that it doesn't cut into one that's being printed.
+pub fn State.resolve(
+  edit self,
+  name: BatchName,
+  number: LabelNumber,
+  blank: BlankId,
+  verdict: Verdict,
+) -> Batch {
+  var batch = @batch(name)
+  if not batch.resolve(number, blank, verdict) { fail Rejection.stale }
+  if verdict is :keep { @finish_label(name, number, :kept(blank)) }
+  @batches.put(name, Entry { turn: @next_turn(), batch })
+  batch
+}
+
+fn State.finish_label(edit self, name: BatchName, number: LabelNumber, outcome: Outcome) {
+  is_there = @labels.update((name, number), label => { label.outcome = outcome })
+  if not is_there { panic("a batch has all of its labels") }
+}
+
 fn State.next_turn(edit self) -> Int {
   @turns_given += 1
   @turns_given
@@ -109,9 +129,6 @@ pub fn State.hear(edit self, report: Report) -> Heard? {
     _ = @batches.update(name, entry => { entry.batch = batch })
   }
 
-  if step is :done(blank) {
-    @labels.put((name, number), Label { ..label, outcome: :done(blank) })
-  }
-
+  if step is :done(blank) { @finish_label(name, number, :done(blank)) }
   Heard { job, step }
 }

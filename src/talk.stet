@@ -54,5 +54,13 @@ fn respond(request: Request) -> Text {
       "OK {submitted.name} {texts.size}"
     }
     :status(name) => "OK {replies.status(name, database.state().batch(name))}"
+    :resolve(name, number, blank, verdict) => {
+      batch = database.change(rules.no_caller(), (state, tx) => {
+        tx.allow_when_full()
+        state.resolve(name, number, blank, verdict)
+      })
+
+      "OK {replies.status(name, batch)}"
+    }
   }
 }
