@@ -166,3 +166,26 @@ test "other batches pass one that has stopped, and it doesn't cut into them when
     expect answer(framed(5, "REPORT C *")) == framed(6, "PRINT C p1 1 L1")
   })
 }
+
+test "the listings show where each batch and each label stands" {
+  with_batch(() => {
+    expect send("bo", batch("a2", ["N"])) == "OK accepted 1"
+    start_first_label()
+    expect send("ann", "LABELS p1") == "OK 2\n1 sent A L1\n2 waiting * L2"
+
+    expect answer(framed(2, "REPORT B A")) == framed(3, "ASK *")
+    expect send("ann", "LABELS p1") == "OK 2\n1 unclear A L1\n2 waiting * L2"
+    expect send("ann", "BATCHES") == """
+      OK 2
+      p1 stopped labels=2 done=0 kept=0 label=1 blank=A why=no_record
+      a2 queued labels=1 done=0 kept=0
+      """
+
+    expect send("ann", "KEEP p1 1 A").starts_with("OK")
+    expect answer(framed(3, "REPORT B *")) == framed(4, "PRINT B a2 1 N")
+    expect answer(framed(4, "REPORT C B a2 1 N")) == framed(5, "ASK *")
+    expect send("ann", "LABELS p1") == "OK 2\n1 kept A L1\n2 waiting * L2"
+    expect send("ann", "LABELS a2") == "OK 1\n1 done B N"
+    expect send("ann", "BATCHES") == "OK 1\np1 queued labels=2 done=0 kept=1"
+  })
+}

@@ -16,7 +16,9 @@ test "an accepted batch survives a power failure" {
     power_loss()
     start([])
     expect send("after", "STATUS p1") == "OK p1 queued labels=2 done=0 kept=0"
+    expect send("after", "LABELS p1") == "OK 2\n1 waiting * X1:1\n2 waiting * Q1 16A"
     expect send("after", "STATUS p2") == "ERR missing"
+    expect send("after", "LABELS p2") == "ERR missing"
   })
 }
 

@@ -6,3 +6,4 @@ pub type Rejection =
   | conflict  // Another batch has that name, and different labels.
   | missing   // There's no such batch.
   | stale     // The batch isn't stopped at that label and blank.
+  | full      // Too many batches are unfinished.

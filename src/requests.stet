@@ -9,6 +9,8 @@ const max_line_size = 1_024
 pub type Request =
   | submit(name: BatchName, texts: List<LabelText>)
   | status(name: BatchName)
+  | labels(name: BatchName)
+  | batches
   | resolve(name: BatchName, number: LabelNumber, blank: BlankId, verdict: Verdict)
 
 // After a Rejection, it isn't known where the next request begins.
@@ -17,6 +19,8 @@ pub fn read(edit connection: listener.Connection) -> Request {
   match line.words().list() {
     ["BATCH", name] => :submit(parse_name(name), read_texts(edit connection))
     ["STATUS", name] => :status(parse_name(name))
+    ["LABELS", name] => :labels(parse_name(name))
+    ["BATCHES"] => :batches
     ["KEEP", name, number, blank] => parse_verdict(name, number, blank, :keep)
     ["REPRINT", name, number, blank] => parse_verdict(name, number, blank, :reprint)
     else => fail Rejection.syntax

@@ -6,6 +6,9 @@ import /share/message { Report }
 import ./batch { Batch, Step, Verdict }
 import ./rejection { Rejection }
 
+// This also bounds the reply to BATCHES.
+const max_unfinished_batches = 10_000
+
 // How a label was finished, and on which blank.
 pub type Outcome = done(BlankId) | kept(BlankId)
 
@@ -13,11 +16,12 @@ pub data Label { text: LabelText, outcome: Outcome? = none }
 
 // The batches that are ready are printed in the order of their turns.
 pub data Entry { turn: Int, batch: Batch }
-data EntryIndexes { line: store.Index<Int> }
+data EntryIndexes { line: store.Index<Int>, unfinished: store.Index<Int> }
 
 EntryIndexes is store.Indexes<BatchName, Entry> {
   fn add_keys(edit self, _name: BatchName, entry: Entry) {
     if entry.batch.is_ready() { @line.add_unique(entry.turn) }
+    if entry.batch.current() is not none { @unfinished.add_unique(entry.turn) }
   }
 }
 
@@ -62,6 +66,16 @@ pub fn State.batch(self, name: BatchName) -> Batch {
 
 pub fn State.labels_of(self, name: BatchName) -> List<Label> { @labels.all().under(name).values() }
 
+pub data Named { name: BatchName, batch: Batch }
+
+// Returns the batches that are in line or stopped, in the order of their turns.
+pub fn State.unfinished(self) -> List<Named> {
+  @batches
+    .all_by(it => it.unfinished)
+    .to_list()
+    .map(((name, entry)) => Named { name, batch: entry.batch })
+}
+
 pub type Submitted = accepted | repeated
 
 // A batch is known by its name, so it's safe to send one again if the reply was lost.
@@ -72,6 +86,7 @@ pub fn State.submit(edit self, name: BatchName, texts: [LabelText]) -> Submitted
     return :repeated
   }
 
+  if @batches.all_by(it => it.unfinished).count() >= max_unfinished_batches { fail Rejection.full }
   @batches.insert(name, Entry { turn: @next_turn(), batch: Batch(size) })
   for index, text in texts { @labels.insert((name, index + 1), Label { text }) }
   :accepted
@@ -103,8 +118,6 @@ fn State.next_turn(edit self) -> Int {
 }
 
 // ## Printing
-
-pub data Named { name: BatchName, batch: Batch }
 
 // Only `hear` takes a batch from the front of the line, and others join at its end.
 pub fn State.first_in_line(self) -> Named? {

@@ -4,6 +4,7 @@ import error
 import net
 import server/listener
 import server/rules
+import server/store
 import ./rejection { Rejection }
 import ./replies
 import ./requests { Request }
@@ -54,6 +55,13 @@ fn respond(request: Request) -> Text {
       "OK {submitted.name} {texts.size}"
     }
     :status(name) => "OK {replies.status(name, database.state().batch(name))}"
+    :labels(name) => {
+      saved = database.state()
+      batch = saved.batch(name)
+      labels = store.read_state(copy saved, state => state.labels_of(name))
+      "OK {replies.labels(batch, labels)}"
+    }
+    :batches => "OK {replies.batches(database.state().unfinished())}"
     :resolve(name, number, blank, verdict) => {
       batch = database.change(rules.no_caller(), (state, tx) => {
         tx.allow_when_full()
