@@ -106,9 +106,25 @@ test "a label isn't sent until its blank has been saved" {
   with_batch(() => {
     set_disk_fault(:full)
     expect answer(framed(1, "REPORT A *")) == ""
+    expect send("ann", "PRINTER") == "OK storage_failed"
     set_disk_fault(:ok)
     expect reconnection() == framed(1, "ASK *")
     start_first_label()
+  })
+}
+
+test "a printer that's out of blanks or won't print is reported, and tried again" {
+  with_batch(() => {
+    expect answer(framed(1, "REPORT * *")) == framed(2, "ASK *")
+    expect send("ann", "PRINTER") == "OK out_of_blanks"
+
+    expect answer(framed(2, "REPORT A *")) == framed(3, "PRINT A p1 1 L1")
+    expect answer(framed(3, "REPORT A A")) == framed(4, "ASK A")
+    expect send("ann", "PRINTER") == "OK refusing"
+
+    expect answer(framed(4, "REPORT A A")) == framed(5, "PRINT A p1 1 L1")
+    expect answer(framed(5, "REPORT B A p1 1 L1")) == framed(6, "ASK *")
+    expect send("ann", "PRINTER") == "OK printing"
   })
 }
 
@@ -117,6 +133,16 @@ test "a label isn't sent until its blank has been saved" {
 fn stop_first_label() {
   start_first_label()
   expect answer(framed(2, "REPORT B A")) == ""
+}
+
+test "WAIT replies as soon as the batch stops" {
+  with_batch(() => {
+    start_first_label()
+    expect write_bytes("bo", "WAIT p1\n", 200ms).bytes() == ""
+    _ = write_bytes("printer", framed(2, "REPORT B A"), 100ms)
+    expect write_bytes("bo", "", 100ms).bytes().starts_with("OK p1 stopped ")
+    expect send("bo", "PRINTER") == "OK idle"
+  })
 }
 
 test "a label that the technician keeps isn't printed again, and isn't called done" {

@@ -8,6 +8,7 @@ import tasks
 import server/listener
 import server/saved_state
 import server/saved_state_disk
+import ./condition { Gauge }
 import ./spool
 import ./state { database }
 import ./talk
@@ -41,7 +42,8 @@ fn serve(options: Options) {
 fn main() {
   system.private_file_modes()
   options = cli.read<Options>("spooler")
-  with saved_state.Store = saved_state_disk.open_in(database, options.data.path()) {
+  with saved_state.Store = saved_state_disk.open_in(database, options.data.path()),
+      Gauge = condition.Latest() {
     database.upkeep().run(() => serve(options))
   }
 }

@@ -1,6 +1,8 @@
 // The technicians' protocol. These tests run the real main on a simulated network, disk and clock.
 import tasks
-import server/scenarios { close, power_loss, set_disk_fault, start, write_bytes }
+import server/scenarios {
+  checkpoint, close, power_loss, send_sigterm, set_disk_fault, start, wait, write_bytes,
+}
 import ./helpers { batch, send }
 
 with scenarios
@@ -94,5 +96,32 @@ test "whatever fails, a batch is saved whole or not at all, and an accepted one 
 
     second = send("second", request)
     expect second == "OK repeated 3" or (second == "OK accepted 3" and first != second)
+  })
+}
+
+test "a printer that can't be reached is reported, and logged once" {
+  with_server(() => {
+    since = checkpoint()
+    expect send("ann", "PRINTER") == "OK idle"
+    expect send("ann", batch("p1", ["N"])) == "OK accepted 1"
+    wait(20s)
+    expect send("ann", "PRINTER") == "OK no_answer"
+    expect since.log_lines().count(line => line.contains("printing was interrupted")) == 1
+  })
+}
+
+test "WAIT gives up after a minute, and doesn't hold up a shutdown" {
+  with_server(() => {
+    status = "OK p1 queued labels=1 done=0 kept=0\n"
+    expect send("ann", "WAIT p1") == "ERR missing"
+    expect write_bytes("ann", "{batch("p1", ["N"])}\nWAIT p1\n", 1s).bytes() == "OK accepted 1\n"
+    expect write_bytes("ann", "", 59s).bytes() == ""
+    expect write_bytes("ann", "", 2s).bytes() == status
+
+    since = checkpoint()
+    expect write_bytes("ann", "WAIT p1\n", 1s).bytes() == ""
+    send_sigterm()
+    expect write_bytes("ann", "", 1s).bytes() == status
+    expect since.exit_codes() == [0]
   })
 }

@@ -11,6 +11,8 @@ pub type Request =
   | status(name: BatchName)
   | labels(name: BatchName)
   | batches
+  | wait(name: BatchName)
+  | printer
   | resolve(name: BatchName, number: LabelNumber, blank: BlankId, verdict: Verdict)
 
 // After a Rejection, it isn't known where the next request begins.
@@ -21,6 +23,8 @@ pub fn read(edit connection: listener.Connection) -> Request {
     ["STATUS", name] => :status(parse_name(name))
     ["LABELS", name] => :labels(parse_name(name))
     ["BATCHES"] => :batches
+    ["WAIT", name] => :wait(parse_name(name))
+    ["PRINTER"] => :printer
     ["KEEP", name, number, blank] => parse_verdict(name, number, blank, :keep)
     ["REPRINT", name, number, blank] => parse_verdict(name, number, blank, :reprint)
     else => fail Rejection.syntax

@@ -2,58 +2,71 @@
 // acknowledgment, a broken connection and a restart are all mended in one way: by asking the
 // printer about the blank that was saved.
 import backoff
+import error
 import settings
 import tasks
 import server/rules
 import /share/label { BlankId }
 import /share/message { Report }
+import ./condition { Condition, Gauge }
 import ./link { Link }
 import ./state { database, Heard }
 
 const first_retry_delay = 100ms
 const max_retry_delay = 2s
 
+type NotSaved { cause: error.Error }
+
 // Runs until it's canceled.
 pub fn run(printer: settings.Peer, timeout: Duration) {
   var retries = backoff.Backoff.new(Int.max_value(), first_retry_delay, max_retry_delay)
-  loop {
+  while not tasks.is_canceled() {
     work_through_queue(printer, timeout, edit retries) catch e {
       if tasks.is_canceled() { return }
-      Log.line("printing was interrupted: {e}")
+      match e {
+        NotSaved(failure) => note_failure(:storage_failed, failure.cause)
+        error.Error(cause) => note_failure(:no_answer, cause)
+      }
+
       _ = retries.wait()
     }
-
-    if tasks.is_canceled() { return }
   }
+}
+
+// A failure that lasts is only logged once.
+fn note_failure(condition: Condition, cause: error.Error) {
+  if Gauge.set(condition) { Log.line("printing was interrupted: {cause}") }
 }
 
 // Waits for a batch, and then stays connected to the printer until the queue is empty.
 fn work_through_queue(printer: settings.Peer, timeout: Duration, edit retries: backoff.Backoff) {
   work = database.watch(state => state.first_in_line() is not none)
-  _ = work.key.wait_until(forever, () => work.is_due())
-  if database.state().first_in_line() is none { return }
+  if not work.is_due() {
+    _ = Gauge.set(:idle)
+    _ = work.key.wait_until(forever, () => work.is_due())
+    return
+  }
 
+  if Gauge.condition() is :idle { _ = Gauge.set(:printing) }
   var printer_link = link.connect(printer, timeout)
   while database.state().first_in_line() is some(first) {
-    if try_label(edit printer_link, first.batch.blank()) {
-      retries.reset()
-    } else if not retries.wait() {
-      return
-    }
+    condition = try_label(edit printer_link, first.batch.blank())
+    _ = Gauge.set(condition)
+    if condition is :printing { retries.reset() } else if not retries.wait() { return }
   }
 }
 
-// Takes the first label in line as far as it can go with one PRINT. Returns false if the printer
-// isn't printing.
-fn try_label(edit printer: Link, sent_for: BlankId?) -> Bool {
-  var heard = save_report(printer.exchange(:ask(sent_for))) else return true
+// Takes the first label in line as far as it can go with one PRINT.
+fn try_label(edit printer: Link, sent_for: BlankId?) -> Condition {
+  var heard = save_report(printer.exchange(:ask(sent_for))) else return :idle
   if heard.step is :print(blank) {
-    heard = save_report(printer.exchange(:print(blank, heard.job))) else return true
+    heard = save_report(printer.exchange(:print(blank, heard.job))) else return :idle
   }
 
   match heard.step {
-    :done(_) | :stop(_) => true
-    :print(_) | :out_of_blanks | :ignored => false
+    :done(_) | :stop(_) => :printing
+    :out_of_blanks => :out_of_blanks
+    :print(_) | :ignored => :refusing
   }
 }
 
@@ -67,5 +80,7 @@ fn save_report(report: Report) -> Heard? {
     }
 
     heard
-  })
+  }) catch cause {
+    fail NotSaved { cause }
+  }
 }

@@ -125,6 +125,10 @@ pub fn State.first_in_line(self) -> Named? {
   Named { name, batch: entry.batch }
 }
 
+pub fn State.is_in_line(self, name: BatchName) -> Bool {
+  @batches.get(name) is some(entry) and entry.batch.is_ready()
+}
+
 // A label, and what the printer's report meant for it.
 pub data Heard { job: Job, step: Step }
 

@@ -5,10 +5,16 @@ import net
 import server/listener
 import server/rules
 import server/store
+import /share/label { BatchName }
+import ./batch { Batch }
+import ./condition { Gauge }
 import ./rejection { Rejection }
 import ./replies
 import ./requests { Request }
 import ./state { database }
+
+// WAIT replies after this long at the latest, so a client that has gone doesn't keep its place.
+const max_wait = 1m
 
 pub const options: listener.Options = listener.Options {
   idle_timeout: 10m,
@@ -26,9 +32,10 @@ pub fn handle_connection(edit connection: listener.Connection) {
       return connection.send("ERR {reason.name}\n")
     }
 
-    reply = respond(request) catch e {
+    reply = respond(edit connection, request) catch e {
       match e {
         Rejection(reason) => "ERR {reason.name}"
+        listener.EndReason(reason) => fail reason
         error.Error(failure) => {
           Log.line("the store failed: {failure}")
           "ERR storage"
@@ -48,7 +55,7 @@ pub fn send_goodbye(socket: net.Conn, reason: listener.EndReason) {
   }
 }
 
-fn respond(request: Request) -> Text {
+fn respond(edit connection: listener.Connection, request: Request) -> Text {
   match request {
     :submit(name, texts) => {
       submitted = database.change(rules.no_caller(), (state, _) => state.submit(name, texts))
@@ -62,6 +69,8 @@ fn respond(request: Request) -> Text {
       "OK {replies.labels(batch, labels)}"
     }
     :batches => "OK {replies.batches(database.state().unfinished())}"
+    :wait(name) => "OK {replies.status(name, wait_for_batch(edit connection, name))}"
+    :printer => "OK {Gauge.condition().name}"
     :resolve(name, number, blank, verdict) => {
       batch = database.change(rules.no_caller(), (state, tx) => {
         tx.allow_when_full()
@@ -70,5 +79,21 @@ fn respond(request: Request) -> Text {
 
       "OK {replies.status(name, batch)}"
     }
+  }
+}
+
+// Returns the batch once it has finished or stopped, the time is up, or the server is shutting
+// down.
+fn wait_for_batch(edit connection: listener.Connection, name: BatchName) -> Batch {
+  deadline = Clock.monotonic() + max_wait
+  loop {
+    batch = database.state().batch(name)
+    if not batch.is_ready() or Clock.monotonic() >= deadline or listener.is_draining() {
+      return batch
+    }
+
+    // A shutdown doesn't end this wait, so it's kept short.
+    news = database.watch(state => not state.is_in_line(name))
+    _ = connection.wait_for(news.key, 1s, () => news.is_due())
   }
 }

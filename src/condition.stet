@@ -1,0 +1,22 @@
+// How printing is going, which tells a technician why the queue isn't moving. It isn't saved.
+
+pub type Condition =
+  | idle  // No batch is in line.
+  | printing
+  | no_answer  // The printer can't be reached, or didn't acknowledge a frame in time.
+  | out_of_blanks
+  | refusing        // The printer answers, but doesn't print.
+  | storage_failed  // Progress can't be saved, so nothing more is sent.
+
+pub shared port Gauge = Latest { condition, set }
+
+pub type Latest { value: Condition = :idle }
+
+pub fn Latest.new() -> Latest { Latest {} }
+
+pub fn Latest.condition(self) -> Condition { @value }
+
+// Returns whether that's a change.
+pub fn Latest.set(edit self, condition: Condition) -> Bool {
+  replace(edit @value, condition) != condition
+}
