@@ -44,6 +44,13 @@ pub fn Machine.receive(edit self, stamp: Stamp, command: Command) -> Answer? {
   }
 }
 
+// Spoils the blank that's loaded.
+pub fn Machine.jam(edit self) {
+  if @loaded() is not none { @blanks_used += 1 }
+}
+
+pub fn Machine.forget(edit self) { @record.clear() }
+
 fn Machine.print(edit self, on: BlankId, job: Job) -> Bool {
   if @loaded() != on { return false }
   @blanks_used += 1

@@ -4,21 +4,28 @@ import codec
 import net
 import tasks
 import server/listener
+import ./faults { Fault, Faults, Percent }
 import ./machine { Machine, RollName }
 import ./session { Printer }
 
 // Simulates a label printer. Starting it again loads a new roll, and loses its record.
-data Options is cli.Cli {
-  listen: net.Address,         // where the spooler connects
-  roll: RollName?,             // what its blanks' identifiers begin with (random by default)
-  blanks: Size = 100_000,      // how many blanks are on the roll
+data Options {
+  listen: net.Address,  // where the spooler connects
+  roll: RollName?,  // what its blanks' identifiers begin with (random by default)
+  blanks: Size = 100_000,  // how many blanks are on the roll
   print_time: Duration = 0ms,  // how long each label takes
+  fault: List<(Size, Fault)>,  // what goes wrong with the Nth PRINT that arrives
+  noise: Percent = 0,  // the percentage of frames that are lost, damaged, repeated or delayed
+  seed: u64 = 1,  // the seed for the noise
 }
+
+Options is cli.Cli { fault as "--fault N=KIND" }
 
 fn main() {
   options = cli.read<Options>("printer")
   roll: RollName = options.roll else codec.hex(Random.bytes(6))
-  with Printer = Machine(roll, options.blanks) {
+  with Printer = Machine(roll, options.blanks),
+      Faults = faults.Plan(options.fault, options.noise, options.seed) {
     has_listened = listener.serve(
       options.listen.host,
       options.listen.port,

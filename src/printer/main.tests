@@ -37,3 +37,23 @@ test "a print that's overtaken by a question on a later connection never happens
     expect since.output() == ""
   })
 }
+
+test "each fault does what its name says" {
+  fault = each(Fault.all)
+  with_printer(["--fault", "1={fault.name}"], () => {
+    since = checkpoint()
+    reply = send("link", framed(1, "PRINT R-1 p1 1 N"))
+    intact = framed(1, "REPORT R-2 R-1 p1 1 N")
+    expect match fault {
+      :lose_command | :damage_command | :delay_command => reply == ""
+      :lose_reply | :hang_up | :forget => reply == ""
+      :repeat_command => reply == intact
+      :damage_reply => reply != intact and reply != ""
+      :repeat_reply => reply == intact + intact
+      :jam => reply == framed(1, "REPORT R-2 R-1")
+    }
+
+    is_unprinted = fault is :lose_command | :damage_command | :delay_command | :jam
+    expect since.output() == if is_unprinted { "" } else { "R-1 p1 1 N\n" }
+  })
+}

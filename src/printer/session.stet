@@ -1,14 +1,17 @@
-// Handles one connection from a spooler.
+// Handles one connection from a spooler, and plays the faults of the link and the machine.
 import tasks
 import server/listener
 import /share/frame { Frame }
-import /share/message
+import /share/message { Command }
+import ./faults { Fault, Faults }
 import ./machine { Machine, Stamp }
 
-pub shared port Printer = Machine { number_connection, receive }
+const delay = 10s
+
+pub shared port Printer = Machine { number_connection, receive, jam, forget }
 
 pub fn handle_connection(edit connection: listener.Connection, print_time: Duration) {
-  number = Printer.number_connection()
+  session = Session { number: Printer.number_connection(), print_time }
   loop {
     connection.mark_idle()
     line = connection.read_line(frame.max_line_size) catch :too_long {
@@ -16,19 +19,69 @@ pub fn handle_connection(edit connection: listener.Connection, print_time: Durat
       continue
     }
 
-    request = frame.decode(line) else continue
-    command = message.decode_command(request.message) else continue
-
-    // The label comes out all at once, after this wait, so no report sees half of a print.
-    if command is :print(_, _) and tasks.sleep(print_time) is not :woke { return }
-    stamp = Stamp { connection: number, sequence: request.sequence }
-    answer = Printer.receive(stamp, command) else continue
-    if answer.has_printed and command is :print(on, job) {
-      Console.print("{on} {job.batch} {job.number} {job.text}")
+    (_, command) = decode(line) else continue
+    output = match Faults.choose(command is :print(_, _)) {
+      none => session.reply_to(line)
+      some(fault) => session.reply_despite(fault, line) else return
     }
 
-    reply = Frame { sequence: request.sequence, message: answer.report.encode() }
-    connection.send(frame.encode(reply))
+    connection.send(output)
     connection.flush()
+  }
+}
+
+data Session { number: Int, print_time: Duration }
+
+fn decode(line: [u8]) -> (Int, Command)? {
+  request = try frame.decode(line)
+  (request.sequence, try message.decode_command(request.message))
+}
+
+// Acts on a frame. Returns the reply, which is empty if the frame is ignored.
+fn Session.reply_to(self, line: [u8]) -> List<u8> {
+  (sequence, command) = decode(line) else return []
+
+  // The label comes out all at once, after this wait, so no report sees half of a print.
+  if command is :print(_, _) and tasks.sleep(@print_time) is not :woke { return [] }
+  answer = Printer.receive(Stamp { connection: @number, sequence }, command) else return []
+  if answer.has_printed and command is :print(on, job) {
+    Console.print("{on} {job.batch} {job.number} {job.text}")
+  }
+
+  frame.encode(Frame { sequence, message: answer.report.encode() }).into_bytes()
+}
+
+// Returns what reaches the spooler, or none if the connection is to be closed.
+fn Session.reply_despite(self, fault: Fault, line: [u8]) -> List<u8>? {
+  match fault {
+    :lose_command => []
+    :damage_command => @reply_to(Faults.damage(line))
+    :repeat_command => @reply_to(line) + @reply_to(line)
+    :delay_command => if tasks.sleep(delay) is :woke { @reply_to(line) } else { none }
+    :lose_reply => {
+      _ = @reply_to(line)
+      []
+    }
+    :damage_reply => {
+      reply = @reply_to(line)
+      if reply.is_empty() { reply } else { Faults.damage(reply) }
+    }
+    :repeat_reply => {
+      reply = @reply_to(line)
+      reply + reply
+    }
+    :hang_up => {
+      _ = @reply_to(line)
+      none
+    }
+    :jam => {
+      Printer.jam()
+      @reply_to(line)
+    }
+    :forget => {
+      _ = @reply_to(line)
+      Printer.forget()
+      []
+    }
   }
 }
