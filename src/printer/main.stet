@@ -2,11 +2,12 @@
 import cli
 import codec
 import net
+import semaphore
 import tasks
 import server/listener
 import ./faults { Fault, Faults, Percent }
 import ./machine { Machine, RollName }
-import ./session { Printer }
+import ./session { Mechanism, Printer }
 
 // Simulates a label printer. Starting it again loads a new roll, and loses its record.
 data Options {
@@ -25,6 +26,7 @@ fn main() {
   options = cli.read<Options>("printer")
   roll: RollName = options.roll else codec.hex(Random.bytes(6))
   with Printer = Machine(roll, options.blanks),
+      Mechanism = semaphore.Semaphore.new(1),
       Faults = faults.Plan(options.fault, options.noise, options.seed) {
     has_listened = listener.serve(
       options.listen.host,

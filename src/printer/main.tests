@@ -27,12 +27,20 @@ test "a label comes out once, however its frame is damaged or repeated" {
   })
 }
 
+test "a question waits for a print that has begun" {
+  with_printer(["--print-time", "2500ms"], () => {
+    expect send("first", framed(1, "PRINT R-1 p1 1 N")) == ""
+    expect send("second", framed(1, "ASK R-1")) == ""
+    expect send("second", "") == framed(1, "REPORT R-2 R-1 p1 1 N")
+  })
+}
+
 test "a print that's overtaken by a question on a later connection never happens" {
-  with_printer(["--print-time", "3s"], () => {
+  with_printer(["--fault", "1=delay_command"], () => {
     since = checkpoint()
     expect send("first", framed(1, "PRINT R-1 p1 1 N")) == ""
     expect send("second", framed(1, "ASK R-1")) == framed(1, "REPORT R-1 R-1")
-    scenarios.wait(5s)
+    scenarios.wait(15s)
     expect send("second", framed(2, "ASK R-1")) == framed(2, "REPORT R-1 R-1")
     expect since.output() == ""
   })

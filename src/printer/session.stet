@@ -1,14 +1,18 @@
 // Handles one connection from a spooler, and plays the faults of the link and the machine.
+import semaphore
 import tasks
 import server/listener
 import /share/frame { Frame }
-import /share/message { Command }
+import /share/message { Command, Report }
 import ./faults { Fault, Faults }
 import ./machine { Machine, Stamp }
 
 const delay = 10s
 
 pub shared port Printer = Machine { number_connection, receive, jam, forget }
+
+// One command runs at a time, whichever connection it came on.
+pub shared port Mechanism = semaphore.Semaphore
 
 pub fn handle_connection(edit connection: listener.Connection, print_time: Duration) {
   session = Session { number: Printer.number_connection(), print_time }
@@ -40,15 +44,19 @@ fn decode(line: [u8]) -> (Int, Command)? {
 // Acts on a frame. Returns the reply, which is empty if the frame is ignored.
 fn Session.reply_to(self, line: [u8]) -> List<u8> {
   (sequence, command) = decode(line) else return []
+  answer = semaphore.with_permit(Mechanism, () => @run(sequence, command)) catch _ { return [] }
+  report = answer else return []
+  frame.encode(Frame { sequence, message: report.encode() }).into_bytes()
+}
 
-  // The label comes out all at once, after this wait, so no report sees half of a print.
-  if command is :print(_, _) and tasks.sleep(@print_time) is not :woke { return [] }
-  answer = Printer.receive(Stamp { connection: @number, sequence }, command) else return []
+fn Session.run(self, sequence: Int, command: Command) -> Report? {
+  if command is :print(_, _) and tasks.sleep(@print_time) is not :woke { return none }
+  answer = try Printer.receive(Stamp { connection: @number, sequence }, command)
   if answer.has_printed and command is :print(on, job) {
     Console.print("{on} {job.batch} {job.number} {job.text}")
   }
 
-  frame.encode(Frame { sequence, message: answer.report.encode() }).into_bytes()
+  answer.report
 }
 
 // Returns what reaches the spooler, or none if the connection is to be closed.
