@@ -1,0 +1,171 @@
+// These tests run the real spooler and the simulated printer together, each on its own simulated
+// machine. What the printer writes to its standard output is what came out of it.
+import server/scenarios { Checkpoint, close, host, kill, power_loss, start, wait, write_bytes }
+import ./helpers { batch, send }
+import ./main
+import ./printer/faults { Fault }
+import ./printer/main as printer
+
+with scenarios
+
+fn with_shop(printer_flags: Str, scene: fn()) {
+  scenarios.run(
+    main.main,
+    settings: helpers.flags("printer"),
+    other_programs: _ => printer.main(),
+    () => {
+      host("printer").start_service("--listen 0.0.0.0:9100 {printer_flags}", program: "printer")
+      scene()
+    },
+  )
+}
+
+// Every label that has come out since the scene began, as "BLANK BATCH NUMBER TEXT".
+fn came_out() -> List<Text> {
+  Checkpoint {}.output(on: host("printer")).lines().map(line => copy line)
+}
+
+// Returns the batch's status once it has finished or stopped.
+fn settled(name: Str) -> Text {
+  for _ in 0..30 {
+    status = write_bytes("waiter", "WAIT {name}\n", 2m).bytes().utf8_lossy().trim_end()
+    if not status.contains(" queued ") { return status }
+  }
+
+  panic("the batch is still queued after half an hour")
+}
+
+// Answers each stop as a technician would, by looking at what came out, until the batch is
+// finished.
+fn see_through(name: Str) {
+  for _ in 0..10 {
+    [_, _, "stopped", _, _, _, label, blank_field, _] = settled(name).words().list() else return
+    number = label.trim_prefix("label=")
+    blank = blank_field.trim_prefix("blank=")
+    is_there = came_out().any(line => line.starts_with("{blank} {name} {number} "))
+    verdict = if is_there { "KEEP" } else { "REPRINT" }
+    expect send("technician", "{verdict} {name} {number} {blank}").starts_with("OK")
+  }
+
+  panic("the batch keeps stopping")
+}
+
+// Expects that each label came out once, in order, on the blank that the spooler reports for it.
+fn expect_printed_once(name: Str, texts: [Str]) {
+  printed = came_out().filter(line => line.words().get(1) == name)
+  listed = send("auditor", "LABELS {name}").lines()
+  expect printed.size == texts.size and listed.size == texts.size + 1
+  for index, text in texts {
+    (blank, label) = printed[index].cut(' ')
+    number = index + 1
+    expect label == "{name} {number} {text}"
+    expect listed[number] == "{number} done {blank} {text}"
+      or listed[number] == "{number} kept {blank} {text}"
+  }
+}
+
+const three: [Str] = ["PE", "PE", "Q1 16A"]
+
+test "no fault of the link skips or doubles a label, or stops the batch" {
+  fault = each(Fault.all.filter(kind => kind is not :jam | :forget))
+  with_shop("--roll R --fault {each(1..=3)}={fault.name}", () => {
+    expect send("ann", batch("p1", three)) == "OK accepted 3"
+    expect settled("p1") == "OK p1 finished labels=3 done=3 kept=0"
+    wait(15s)  // A delayed frame arrives in this time.
+    expect came_out() == ["R-1 p1 1 PE", "R-2 p1 2 PE", "R-3 p1 3 Q1 16A"]
+  })
+}
+
+test "a jam and a lost record look the same, so both stop the batch for the technician" {
+  fault = each(Fault.jam, :forget)
+  with_shop("--roll R --fault 2={fault.name}", () => {
+    stopped = "OK p1 stopped labels=3 done=1 kept=0 label=2 blank=R-2 why=no_record"
+    expect send("ann", batch("p1", three)) == "OK accepted 3"
+    expect settled("p1") == stopped
+
+    power_loss()
+    start([])
+    wait(1m)
+    expect send("bo", "STATUS p1") == stopped
+    expect came_out().size == if fault is :jam { 1 } else { 2 }
+
+    close("waiter")
+    see_through("p1")
+    expect_printed_once("p1", three)
+  })
+}
+
+test "a printer that's slower than the timeout never doubles a label" {
+  with_shop("--print-time 6s", () => {
+    expect send("ann", batch("p1", three)) == "OK accepted 3"
+    expect settled("p1") == "OK p1 finished labels=3 done=3 kept=0"
+    expect_printed_once("p1", three)
+  })
+}
+
+test "a batch goes on by itself when a new roll is loaded" {
+  with_shop("--blanks 2", () => {
+    expect send("ann", batch("p1", three)) == "OK accepted 3"
+    wait(10s)
+    expect send("ann", "PRINTER") == "OK out_of_blanks"
+
+    host("printer").kill()
+    host("printer").start()
+    expect settled("p1") == "OK p1 finished labels=3 done=3 kept=0"
+    expect_printed_once("p1", three)
+  })
+}
+
+test "sending a finished batch again prints nothing" {
+  with_shop("", () => {
+    expect send("ann", batch("p1", three)) == "OK accepted 3"
+    expect settled("p1") == "OK p1 finished labels=3 done=3 kept=0"
+    kill()
+    start([])
+    expect send("bo", batch("p1", three)) == "OK repeated 3"
+    wait(10s)
+    expect_printed_once("p1", three)
+  })
+}
+
+test "on a noisy link, each label comes out once" (seed: u32) {
+  with_shop("--noise 30 --seed {seed}", () => {
+    expect send("ann", batch("p1", three)) == "OK accepted 3"
+    expect settled("p1") == "OK p1 finished labels=3 done=3 kept=0"
+    wait(15s)
+    expect_printed_once("p1", three)
+  })
+}
+
+test "batches that are sent at once come out whole, one after another" {
+  with_shop("--print-time 50ms", () => {
+    names = ["p1", "p2", "p3"]
+    replies = simulate(only: [], () => tasks.map(names, name => send(name, batch(name, three))))
+    expect replies.all(reply => reply == "OK accepted 3")
+    for name in names {
+      expect settled(name) == "OK {name} finished labels=3 done=3 kept=0"
+      expect_printed_once(name, three)
+    }
+
+    expect came_out().map(line => line.words().get(2))
+      == ["1", "2", "3", "1", "2", "3", "1", "2", "3"]
+  })
+}
+
+// This runs many times, with a crash, a power loss, a bad disk or a bad network at each step.
+test "whatever fails, each label comes out once" {
+  with_shop("--print-time 50ms", () => {
+    request = batch("p1", ["L1", "L2"])
+    first = simulate(() => {
+      reply = send("first", request)
+      wait(1s)
+      reply
+    })
+
+    second = send("second", request)
+    expect second == "OK repeated 2" or (second == "OK accepted 2" and first != second)
+    see_through("p1")
+    wait(15s)
+    expect_printed_once("p1", ["L1", "L2"])
+  })
+}
