@@ -6,6 +6,7 @@ import error
 import settings
 import tasks
 import server/rules
+import server/saved_state
 import /share/label { BlankId }
 import /share/message { Report }
 import ./condition { Condition, Gauge }
@@ -19,6 +20,13 @@ type NotSaved { cause: error.Error }
 
 // Runs until it's canceled.
 pub fn run(printer: settings.Peer, timeout: Duration) {
+  // A label is only sent once its blank is on disk, so a restart always knows what to ask about.
+  claim before Link.exchange(_, command) {
+    if command is :print(blank, job) {
+      last save_report returned some(heard) and heard.step == :print(blank) and heard.job == job
+    }
+  }
+
   var retries = backoff.Backoff.new(Int.max_value(), first_retry_delay, max_retry_delay)
   while not tasks.is_canceled() {
     work_through_queue(printer, timeout, edit retries) catch e {
@@ -72,6 +80,10 @@ fn try_label(edit printer: Link, sent_for: BlankId?) -> Condition {
 
 // Returns once what follows from the report is on disk.
 fn save_report(report: Report) -> Heard? {
+  claim if succeeds {
+    saved_state.Database.change called and saved_state.Database.change never failed
+  }
+
   database.change(rules.no_caller(), (state, tx) => {
     tx.allow_when_full()  // A batch that was accepted is still printed when no more fit.
     heard = state.hear(report)
