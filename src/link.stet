@@ -24,6 +24,12 @@ pub fn connect(printer: settings.Peer, timeout: Duration) -> Link {
 // way.
 pub fn Link.exchange(edit self, command: Command) -> Report {
   claim net.Conn.add.calls.size <= 1
+  claim if succeeds {
+    net.Conn.add returned _
+      and last acknowledgment(_, sequence) returned some(report)
+      and sequence == @sequence
+      and report == result
+  }
 
   @sequence += 1
   line = frame.encode(Frame { sequence: @sequence, message: command.encode() })
