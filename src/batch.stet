@@ -123,7 +123,7 @@ pub type Verdict =
   | reprint  // It isn't there, or it's spoiled and has been thrown away.
 
 // Lets a stopped batch go on. The technician has to name the label and the blank that they looked
-// for, so a verdict that's repeated or late isn't taken for one on a later stop. Returns false if
+// for, so a verdict that's repeated or late isn't taken for one on another blank. Returns false if
 // the batch isn't stopped there.
 pub fn Batch.resolve(edit self, number: LabelNumber, blank: BlankId, verdict: Verdict) -> Bool {
   claim result == (old @stage is :stopped(at, _) and at == blank and number == old @finished() + 1)

@@ -11,7 +11,7 @@ import /share/label { BlankId }
 import /share/message { Report }
 import ./condition { Condition, Gauge }
 import ./link { Link }
-import ./state { database, Heard }
+import ./state { database, Heard, State }
 
 const first_retry_delay = 100ms
 const max_retry_delay = 2s
@@ -81,11 +81,11 @@ fn try_label(edit printer: Link, sent_for: BlankId?) -> Condition {
 // Returns once what follows from the report is on disk.
 fn save_report(report: Report) -> Heard? {
   claim if succeeds {
-    saved_state.Database.change called and saved_state.Database.change never failed
+    any saved_state.Database<State>.change<Heard?>(_, _) returned saved { saved == result }
   }
 
   database.change(rules.no_caller(), (state, tx) => {
-    tx.allow_when_full()  // A batch that was accepted is still printed when no more fit.
+    tx.allow_when_full()  // Progress may use the room that's held back from new batches.
     heard = state.hear(report)
     if heard is some(Heard { job, step: :stop(doubt) }) {
       tx.log_after_commit("batch {job.batch} stopped at label {job.number}: {doubt.name}")
