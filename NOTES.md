@@ -8,6 +8,8 @@
 - **What if the technician finds the label that the printer couldn't vouch for?** Printing it again
   would double it, and calling it done would be without the printer's evidence. So it's reported as
   `kept`, which is counted apart from `done`.
+- **Can a batch be canceled?** SPEC.md doesn't ask for that, so it can't. One that was sent by
+  mistake is printed.
 
 ## Rules that must always hold
 1. No label comes out twice, unless a technician asks for it again.
@@ -20,3 +22,8 @@
 ## Other rules
 - Batches are printed one at a time, in the order that they were accepted. One that goes on after a
   stop joins the end of the line.
+- A batch's name is taken for good, and its labels can always be listed. Nothing is ever removed.
+- Two labels may have the same text, and both are printed. Spaces in a text are kept as they are.
+- A printer that's unreachable, out of blanks or refusing doesn't stop a batch, since nothing is
+  unclear. Printing goes on by itself once it's mended.
+- A technician's connection is closed after ten minutes of silence.
