@@ -10,6 +10,9 @@
   `kept`, which is counted apart from `done`.
 - **Can a batch be canceled?** SPEC.md doesn't ask for that, so it can't. One that was sent by
   mistake is printed.
+- **What if the printer offers a blank that was already used?** SPEC.md says that identifiers are
+  unique, so the printer is at fault, and printing there could spoil a finished label. Nothing is
+  unclear about the label that's waiting, so its batch doesn't stop. It waits for another blank.
 
 ## Rules that must always hold
 1. No label comes out twice, unless a technician asks for it again.
@@ -18,6 +21,7 @@
 4. When the evidence is unclear, the batch stops, and stays stopped until a technician answers.
 5. A batch that was accepted is never lost, and sending it again doesn't print it again.
 6. The printer gets one frame at a time, and a damaged or repeated frame is never acted on.
+7. No label is sent for a blank that another label may be on, in its own batch or any other.
 
 ## Other rules
 - Batches are printed one at a time, in the order that they were accepted. One that goes on after a
@@ -26,4 +30,7 @@
 - Two labels may have the same text, and both are printed. Spaces in a text are kept as they are.
 - A printer that's unreachable, out of blanks or refusing doesn't stop a batch, since nothing is
   unclear. Printing goes on by itself once it's mended.
+- A blank counts as used from when a label is first sent for it. Only a REPRINT after `no_record`
+  frees it, since then neither the printer nor the technician found anything on it. Blanks that
+  were used before the spooler began to keep this record aren't in it.
 - A technician's connection is closed after ten minutes of silence.

@@ -12,6 +12,9 @@ sends it. If the acknowledgment is lost, or anything crashes, it asks the printe
 | unprinted, and still loaded next | sends the label again, for the same blank |
 | anything else | stops the batch for the technician |
 
+It also remembers each blank that it has used. If the printer offers one again, nothing is sent, and
+`PRINTER` says `used_blank`. Take that blank out, and printing goes on by itself.
+
 [PRINTER.md](PRINTER.md) has the printer's protocol, and [NOTES.md](NOTES.md) the open questions.
 
 ## Running it
@@ -46,7 +49,7 @@ failure it connects again, with pauses of up to 2 seconds, for as long as it tak
 
 The simulated printer writes a line for each label that comes out. `--noise 20` gives a fifth of its
 frames a random fault of the link, and [faults.stet](src/printer/faults.stet) lists the kinds for
-`--fault`. Give each run a different `--roll`, or none, since identifiers mustn't repeat.
+`--fault`. Give each run a different `--roll`, or none, since the spooler won't use a blank twice.
 
 ## The technicians' protocol
 Requests and replies are lines of UTF-8. A name has 1 to 64 letters, digits, `-`, `_` or `.`. A
@@ -59,7 +62,7 @@ batch has 1 to 10,000 labels, and a label's text has up to 200 bytes and no cont
 | `WAIT name` | The same, once the batch has stopped or finished, or after a minute |
 | `LABELS name` | `OK n`, then n lines of `number waiting\|sent\|unclear\|done\|kept blank text`, with `*` for no blank |
 | `BATCHES` | `OK n`, then the status of each of the n unfinished batches |
-| `PRINTER` | `OK` and `idle`, `printing`, `no_answer`, `out_of_blanks`, `refusing` or `storage_failed` |
+| `PRINTER` | `OK` and `idle`, `printing`, `no_answer`, `out_of_blanks`, `used_blank`, `refusing` or `storage_failed` |
 | `KEEP name number blank` | The new status. The technician has found the stopped label, and it's good |
 | `REPRINT name number blank` | The new status. The stopped label is missing or spoiled, so it's printed again |
 

@@ -53,7 +53,8 @@ pub type Step =
   | done(BlankId)   // It came out on this blank.
   | stop(Doubt)
   | out_of_blanks
-  | ignored  // The report is about something else, or the batch isn't ready.
+  | used_blank  // The blank that's loaded has been used before, so nothing is sent.
+  | ignored     // The report is about something else, or the batch isn't ready.
 
 // Acts on the printer's latest report. `job` is the current label.
 pub fn Batch.hear(edit self, job: Job, report: Report) -> Step {
@@ -101,7 +102,7 @@ pub fn Batch.hear(edit self, job: Job, report: Report) -> Step {
       @done += 1
     }
     :stop(doubt) => @stage = :stopped(blank, doubt)
-    :print(_) | :out_of_blanks | :ignored => {}
+    :print(_) | :out_of_blanks | :used_blank | :ignored => {}
   }
 
   step

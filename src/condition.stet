@@ -5,6 +5,7 @@ pub type Condition =
   | printing
   | no_answer  // The printer can't be reached, or didn't acknowledge a frame in time.
   | out_of_blanks
+  | used_blank      // A label may already be on the blank that's loaded.
   | refusing        // The printer answers, but doesn't print.
   | storage_failed  // Progress can't be saved, so nothing more is sent.
 

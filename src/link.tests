@@ -215,3 +215,47 @@ test "the listings show where each batch and each label stands" {
     expect send("ann", "BATCHES") == "OK 1\np1 queued labels=2 done=0 kept=1"
   })
 }
+
+// ## A printer that offers a used blank
+
+test "a blank that's still loaded after its label came out isn't used for any other" {
+  with_batch(() => {
+    expect send("bo", batch("p2", ["N"])) == "OK accepted 1"
+    start_first_label()
+    expect answer(framed(2, "REPORT A A p1 1 L1")) == framed(3, "ASK *")
+    expect answer(framed(3, "REPORT A *")) == framed(4, "ASK *")
+    expect send("bo", "PRINTER") == "OK used_blank"
+    expect send("ann", "STATUS p1")
+      == "OK p1 stopped labels=2 done=0 kept=0 label=1 blank=A why=still_loaded"
+
+    expect send("ann", "{each("KEEP", "REPRINT")} p1 1 A").starts_with("OK")
+    expect answer(framed(4, "REPORT A *")) == framed(5, "ASK *")
+    expect answer(framed(5, "REPORT B *")) == framed(6, "PRINT B p2 1 N")
+  })
+}
+
+test "a blank whose label is done isn't used again, even after a power failure" {
+  with_batch(() => {
+    start_first_label()
+    expect answer(framed(2, "REPORT B A p1 1 L1")) == framed(3, "ASK *")
+    power_loss()
+    start([])
+    expect reconnection() == framed(1, "ASK *")
+    expect answer(framed(1, "REPORT A *")) == framed(2, "ASK *")
+    expect send("bo", "LABELS p1") == "OK 2\n1 done A L1\n2 waiting * L2"
+    expect answer(framed(2, "REPORT B *")) == framed(3, "PRINT B p1 2 L2")
+  })
+}
+
+test "a blank that's put back is only used once the technician has found no label on it" {
+  with_batch(() => {
+    expect send("bo", batch("p2", ["N"])) == "OK accepted 1"
+    start_first_label()
+    expect answer(framed(2, "REPORT B A")) == framed(3, "ASK *")
+    expect answer(framed(3, "REPORT A *")) == framed(4, "ASK *")
+
+    (verdict, next) = each(("KEEP", "ASK *"), ("REPRINT", "PRINT A p2 1 N"))
+    expect send("ann", "{verdict} p1 1 A").starts_with("OK")
+    expect answer(framed(4, "REPORT A *")) == framed(5, next)
+  })
+}

@@ -92,7 +92,7 @@ pub fn Shop.acknowledge(edit self, crashes: Bool) {
   match @batch.hear(job, report) {
     :print(blank) => if not crashes { @frames.push(:print(blank, job)) }
     :done(blank) => @finished_on.push(blank)
-    :stop(_) | :out_of_blanks | :ignored => {}
+    :stop(_) | :out_of_blanks | :used_blank | :ignored => {}
   }
 }
 

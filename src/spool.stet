@@ -74,6 +74,7 @@ fn try_label(edit printer: Link, sent_for: BlankId?) -> Condition {
   match heard.step {
     :done(_) | :stop(_) => :printing
     :out_of_blanks => :out_of_blanks
+    :used_blank => :used_blank
     :print(_) | :ignored => :refusing
   }
 }

@@ -116,6 +116,21 @@ test "a batch goes on by itself when a new roll is loaded" {
   })
 }
 
+test "a printer that repeats its identifiers is given no label for one that was used" {
+  with_shop("--roll R", () => {
+    expect send("ann", batch("p1", three)) == "OK accepted 3"
+    expect settled("p1") == "OK p1 finished labels=3 done=3 kept=0"
+
+    host("printer").kill()
+    host("printer").start()
+    expect send("ann", batch("p2", ["N"])) == "OK accepted 1"
+    wait(10s)
+    expect send("ann", "PRINTER") == "OK used_blank"
+    expect send("ann", "LABELS p2") == "OK 1\n1 waiting * N"
+    expect came_out().size == 3
+  })
+}
+
 test "sending a finished batch again prints nothing" {
   with_shop("", () => {
     expect send("ann", batch("p1", three)) == "OK accepted 3"

@@ -14,6 +14,9 @@ pub type Outcome = done(BlankId) | kept(BlankId)
 
 pub data Label { text: LabelText, outcome: Outcome? = none }
 
+// The label that a blank was used for.
+pub data Owner { batch: BatchName, number: LabelNumber }
+
 // The batches that are ready are printed in the order of their turns.
 pub data Entry { turn: Int, batch: Batch }
 data EntryIndexes { line: store.Index<Int>, unfinished: store.Index<Int> }
@@ -29,6 +32,8 @@ pub type State {
   batches: store.Table<BatchName, Entry, store.InMemory, EntryIndexes> = store.Table(),
   // Nothing is ever removed, so the labels are kept on disk.
   labels: store.Table<(BatchName, LabelNumber), Label, store.OnDisk> = store.Table(),
+  // Each blank that a label may be on. A faulty printer can offer one of these again.
+  blanks: store.Table<BlankId, Owner, store.OnDisk> = store.Table(),
   turns_given: Int = 0,
 }
 
@@ -100,9 +105,13 @@ pub fn State.resolve(
   blank: BlankId,
   verdict: Verdict,
 ) -> Batch {
-  var batch = @batch(name)
+  before = @batch(name)
+  var batch = before
   if not batch.resolve(number, blank, verdict) { fail Rejection.stale }
   if verdict is :keep { @finish_label(name, number, :kept(blank)) }
+
+  // Neither the printer nor the technician found anything on it, so its roll may be put back.
+  if verdict is :reprint and before.stage is :stopped(_, :no_record) { @blanks.remove(blank) }
   @batches.put(name, Entry { turn: @next_turn(), batch })
   batch
 }
@@ -142,6 +151,11 @@ pub fn State.hear(edit self, report: Report) -> Heard? {
 
   var batch = before
   step = batch.hear(job, report)
+  if before.stage is :waiting and step is :print(blank) {
+    if @blanks.has(blank) { return Heard { job, step: :used_blank } }
+    @blanks.insert(blank, Owner { batch: name, number })
+  }
+
   if batch != before {
     _ = @batches.update(name, entry => { entry.batch = batch })
   }
