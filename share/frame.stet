@@ -1,5 +1,6 @@
 // The printer link's frames. Each is one line, "CHECKSUM SEQUENCE MESSAGE", whose checksum is the
 // CRC-32 of all that follows its first space, as eight lower-case hex digits.
+import codec
 import crc
 
 // This is more than the longest message needs.
@@ -10,12 +11,22 @@ pub data Frame { sequence: Int, message: Text }
 
 // Returns the line, with its newline.
 pub fn encode(frame: Frame) -> Text {
+  claim result == line_for(body_of(frame)) + "\n"
+
   body = "{frame.sequence} {frame.message}"
   "{checksum(body)} {body}\n"
 }
 
 // Takes a line without its newline, and returns none if it's damaged.
 pub fn decode(line: [u8]) -> Frame? {
+  // **A wrong checksum is refused,** and the frame that's returned is what the checksum covers.
+  claim if result is some(frame) {
+    line.cut(' ').1 is some(body)
+      and line == line_for(body)
+      and parsed_int(body.cut(' ').0) == frame.sequence
+      and body.cut(' ').1 == some(frame.message.bytes)
+  }
+
   (stated, rest) = line.cut(' ')
   body = try rest
   if stated != checksum(body).bytes { return none }
@@ -23,4 +34,71 @@ pub fn decode(line: [u8]) -> Frame? {
   Frame { sequence: try sequence.to_int(), message: try message }
 }
 
-fn checksum(body: [u8]) -> Text { crc.crc32(0, body).hex(8) }
+fn checksum(body: [u8]) -> Text {
+  claim result == checksum_of(body)
+
+  codec.hex(crc.crc32(0, body).be_bytes())
+}
+
+// ## What's proved
+
+spec fn checksum_of(body: [u8]) -> [u8] { codec.hex_of(big_endian_bytes(crc.crc32_of(0, body), 4)) }
+
+pub spec fn body_of(frame: Frame) -> [u8] {
+  signed_decimal(frame.sequence) + " " + frame.message.bytes
+}
+
+// The line that has this body and the right checksum, without its newline.
+pub spec fn line_for(body: [u8]) -> [u8] { checksum_of(body) + " " + body }
+
+// A frame that arrives intact is read as it was written.
+pub proof fn intact_frame_is_read(frame: Frame, line: [u8]) {
+  require line == line_for(body_of(frame))
+
+  claim decode(line) == frame
+
+  body = body_of(frame)
+  number = signed_decimal(frame.sequence)
+  codec.hex_digits_match_bytes(big_endian_bytes(crc.crc32_of(0, body), 4))
+  prove not checksum_of(body).has(' ')
+  cut_join(checksum_of(body), ' ', body)
+  prove not number.has(' ')
+  cut_join(number, ' ', frame.message.bytes)
+  int_reads_back(frame.sequence, 0)
+  prove is_utf8(number)
+  utf8_join(number, " ")
+  utf8_join(number + " ", frame.message.bytes)
+  prove is_utf8(body)
+}
+
+// If any one byte of a line is changed, it's refused.
+pub proof fn changed_byte_is_caught(body: [u8], at: Int, byte: u8, damaged: [u8]) {
+  require 0 <= at < line_for(body).size, byte != line_for(body)[at]
+  require damaged == line_for(body).with_item_at(at, byte)
+
+  claim decode(damaged) is none
+
+  if damaged.cut(' ').1 is some(other) { one_byte_never_fits(body, at, byte, other) }
+}
+
+// No two good lines differ in just one byte.
+proof fn one_byte_never_fits(body: [u8], at: Int, byte: u8, other: [u8]) {
+  require 0 <= at < line_for(body).size, byte != line_for(body)[at]
+
+  claim line_for(other) != line_for(body).with_item_at(at, byte)
+
+  if line_for(other) == line_for(body).with_item_at(at, byte) {
+    prove line_for(other)[9..] == other and line_for(body)[9..] == body
+    if at < 9 {
+      prove other == body
+    } else {
+      prove other == body.with_item_at(at - 9, byte)
+      prove line_for(other)[..8] == checksum_of(other) and line_for(body)[..8] == checksum_of(body)
+      prove checksum_of(other) == checksum_of(body)
+      crc.crc32_shows_change(0, body, at - 9, byte)
+      codec.hex_round_trip(big_endian_bytes(crc.crc32_of(0, body), 4))
+      codec.hex_round_trip(big_endian_bytes(crc.crc32_of(0, other), 4))
+      prove pow256(4) == 1 << 32
+    }
+  }
+}
