@@ -11,7 +11,7 @@ pub data Frame { sequence: Int, message: Text }
 
 // Returns the line, with its newline.
 pub fn encode(frame: Frame) -> Text {
-  claim result == line_for(body_of(frame)) + "\n"
+  claim result == line_for(body_for(frame.sequence, frame.message)) + "\n"
 
   body = "{frame.sequence} {frame.message}"
   "{checksum(body)} {body}\n"
@@ -44,8 +44,8 @@ fn checksum(body: [u8]) -> Text {
 
 spec fn checksum_of(body: [u8]) -> [u8] { codec.hex_of(big_endian_bytes(crc.crc32_of(0, body), 4)) }
 
-pub spec fn body_of(frame: Frame) -> [u8] {
-  signed_decimal(frame.sequence) + " " + frame.message.bytes
+pub spec fn body_for(sequence: Int, message: [u8]) -> [u8] {
+  signed_decimal(sequence) + " " + message
 }
 
 // The line that has this body and the right checksum, without its newline.
@@ -53,11 +53,11 @@ pub spec fn line_for(body: [u8]) -> [u8] { checksum_of(body) + " " + body }
 
 // A frame that arrives intact is read as it was written.
 pub proof fn intact_frame_is_read(frame: Frame, line: [u8]) {
-  require line == line_for(body_of(frame))
+  require line == line_for(body_for(frame.sequence, frame.message))
 
   claim decode(line) == frame
 
-  body = body_of(frame)
+  body = body_for(frame.sequence, frame.message)
   number = signed_decimal(frame.sequence)
   codec.hex_digits_match_bytes(big_endian_bytes(crc.crc32_of(0, body), 4))
   prove not checksum_of(body).has(' ')

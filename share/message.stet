@@ -1,4 +1,6 @@
 // What the spooler and the printer say to each other, inside frames. PRINTER.md describes it.
+part proofs/message
+
 import ./label { BatchName, BlankId, Job, LabelNumber, LabelText }
 
 // This stands for no blank, and can't be an identifier.
@@ -16,6 +18,8 @@ pub data Report {
 }
 
 pub fn Command.encode(self) -> Text {
+  claim result == command_text(self)
+
   match self {
     :ask(about) => "ASK {about else no_blank}"
     :print(on, job) => "PRINT {on} {encode_job(job)}"
@@ -32,6 +36,8 @@ pub fn decode_command(message: Str) -> Command? {
 }
 
 pub fn Report.encode(self) -> Text {
+  claim result == report_text(self)
+
   blanks = "REPORT {@loaded else no_blank} {@about else no_blank}"
   if @printed is some(job) { "{blanks} {encode_job(job)}" } else { blanks }
 }
@@ -67,3 +73,26 @@ fn next_field(edit rest: Str) -> Str {
   rest = after else ""
   field
 }
+
+// ## The messages as PRINTER.md spells them
+
+pub spec fn command_text(command: Command) -> [u8] {
+  match command {
+    :ask(about) => joined("ASK", blank_text(about))
+    :print(on, job) => joined("PRINT", joined(on, job_text(job)))
+  }
+}
+
+pub spec fn report_text(report: Report) -> [u8] {
+  about = blank_text(report.about)
+  rest = if report.printed is some(job) { joined(about, job_text(job)) } else { about }
+  joined("REPORT", joined(blank_text(report.loaded), rest))
+}
+
+spec fn job_text(job: Job) -> [u8] { joined(job.batch, joined(decimal(job.number), job.text)) }
+
+spec fn blank_text(blank: BlankId?) -> [u8] {
+  if blank is some(id) { id } else { "*" }
+}
+
+spec fn joined(field: [u8], rest: [u8]) -> [u8] { field + [' '] + rest }

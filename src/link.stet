@@ -23,10 +23,18 @@ pub fn connect(printer: settings.Peer, timeout: Duration) -> Link {
 // acted on it. Drop the link then: the first frame on a new one cancels any that's still on its
 // way.
 pub fn Link.exchange(edit self, command: Command) -> Report {
+  // It sends one frame, which has this command and the next number.
   claim net.Conn.add.calls.size <= 1
+  claim before net.Conn.add(_, bytes) {
+    bytes == frame.line_for(frame.body_for(old @sequence + 1, message.command_text(command))) + "\n"
+  }
+
+  // It only returns the report in a line that it has just read, which acknowledges that frame.
+  claim @sequence == old @sequence + 1
   claim if succeeds {
     net.Conn.add returned _
-      and last acknowledgment(_, sequence) returned some(report)
+      and last acknowledgment(line, sequence) returned some(report)
+      and line == @lines.line()
       and sequence == @sequence
       and report == result
   }
@@ -45,11 +53,25 @@ pub fn Link.exchange(edit self, command: Command) -> Report {
 
 // Returns none for a line that's damaged, or that answers some other frame.
 fn acknowledgment(line: [u8], sequence: Int) -> Report? {
-  claim if result is not none {
-    frame.decode(line) is some(reply) and reply.sequence == sequence
+  claim if frame.decode(line) is some(reply) and reply.sequence == sequence {
+    result == message.decode_report(reply.message)
+  } else {
+    result is none
   }
 
   reply = try frame.decode(line)
   if reply.sequence != sequence { return none }
   message.decode_report(reply.message)
+}
+
+// An intact report is read as the printer wrote it, and acknowledges just the frame with its
+// number.
+pub proof fn report_acknowledges_its_frame(report: Report, reply: Frame, line: [u8], awaited: Int) {
+  require reply.message == message.report_text(report)
+  require line == frame.line_for(frame.body_for(reply.sequence, reply.message))
+
+  claim acknowledgment(line, awaited) == if reply.sequence == awaited { some(report) } else { none }
+
+  frame.intact_frame_is_read(reply, line)
+  message.report_is_read(report, reply.message)
 }
