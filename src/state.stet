@@ -3,7 +3,7 @@ import server/saved_state
 import server/store
 import /share/label { BatchName, BlankId, Job, LabelNumber, LabelText }
 import /share/message { Report }
-import ./batch { Batch, Step, Verdict }
+import ./batch { Batch, Stage, Step, Verdict }
 import ./rejection { Rejection }
 
 // This also bounds the reply to BATCHES.
@@ -105,6 +105,27 @@ pub fn State.resolve(
   blank: BlankId,
   verdict: Verdict,
 ) -> Batch {
+  // A verdict is taken exactly when it names the label and the blank that the batch is stopped at.
+  claim succeeds
+    == ((old self).batch_at(name) is some(was)
+      and was.current() == number
+      and was.stage is :stopped(at, _)
+      and at == blank)
+  claim if fails { identical(self, old self) }
+  claim if succeeds {
+    @batch_at(name) == result
+      and result.stage is :waiting
+      and @batches.differs_only_at(old @batches, name)
+  }
+
+  // A label that's kept is saved as that, and one that's to be reprinted stays unfinished.
+  claim if succeeds and verdict is :keep {
+    @label_at(name, number)?.outcome == :kept(blank)
+      and @labels.differs_only_at(old @labels, (name, number))
+  } else {
+    identical(@labels, old @labels)
+  }
+
   before = @batch(name)
   var batch = before
   if not batch.resolve(number, blank, verdict) { fail Rejection.stale }
@@ -130,6 +151,12 @@ fn State.next_turn(edit self) -> Int {
 
 // Only `hear` takes a batch from the front of the line, and others join at its end.
 pub fn State.first_in_line(self) -> Named? {
+  claim if result is some(first) {
+    @batch_at(first.name) == first.batch and @is_first(first.name)
+  } else {
+    every name: BatchName { not @is_ready(name) }
+  }
+
   (name, entry) = try @batches.all_by(it => it.line).limit(1).to_list().first()
   Named { name, batch: entry.batch }
 }
@@ -144,6 +171,55 @@ pub data Heard { job: Job, step: Step }
 // Acts on the printer's latest report, for the first label in line. The line can be empty if the
 // caller's previous change seemed to fail, but was saved after all.
 pub fn State.hear(edit self, report: Report) -> Heard? {
+  // **Labels go in order.** The job is the first batch's current label, with its saved text.
+  claim if result is some(Heard { job, .. }) {
+    (old self).is_first(job.batch)
+      and (old self).batch_at(job.batch)?.current() == job.number
+      and (old self).label_at(job.batch, job.number)?.text == job.text
+      and @batches.differs_only_at(old @batches, job.batch)
+      and @labels.differs_only_at(old @labels, (job.batch, job.number))
+  } else {
+    identical(self, old self) and every name: BatchName { not @is_ready(name) }
+  }
+
+  // **The blank is saved before the label is sent.** It's either unused, or the one that this label
+  // was sent for, which the printer says is unprinted.
+  claim if result is some(Heard { job, step }) {
+    every blank: BlankId {
+      (step == :print(blank))
+        == (report.loaded == blank and match (old self).stage_of(job.batch) {
+          some(:waiting) => (old @blanks).row(blank) is none
+          some(:sent(sent_for)) =>
+            sent_for == blank and report.about == blank and report.printed is none
+          else => false
+        })
+    }
+  }
+
+  claim if result is some(Heard { job, step: :print(blank) }) {
+    @stage_of(job.batch) == :sent(blank)
+  }
+
+  // **Done takes evidence.** The label is saved as done on a blank exactly when it was sent for
+  // that blank, and the printer vouches for it there.
+  claim if result is some(Heard { job, step }) {
+    if (old self).stage_of(job.batch) is some(:sent(blank)) and vouches(report, job, blank) {
+      step == :done(blank)
+        and @label_at(job.batch, job.number) == Label { text: job.text, outcome: :done(blank) }
+    } else {
+      step is not :done(_) and identical(@labels, old @labels)
+    }
+  }
+
+  // **Any other report on its blank stops the batch.**
+  claim if result is some(Heard { job, step }) and step is not :print(_) | :done(_) {
+    if (old self).stage_of(job.batch) is some(:sent(blank)) and report.about == blank {
+      step is :stop(doubt) and @stage_of(job.batch) == :stopped(blank, doubt)
+    } else {
+      identical(self, old self)
+    }
+  }
+
   Named { name, batch: before } = try @first_in_line()
   number = before.current() else panic("a batch that's in line is unfinished")
   label = @labels.get((name, number)) else panic("a batch has all of its labels")
@@ -163,3 +239,35 @@ pub fn State.hear(edit self, report: Report) -> Heard? {
   if step is :done(blank) { @finish_label(name, number, :done(blank)) }
   Heard { job, step }
 }
+
+// Whether the printer says that this very label is on the blank, and that the blank has left the
+// roll.
+fn vouches(report: Report, job: Job, blank: BlankId) -> Bool {
+  report.about == blank and report.printed == job and report.loaded != blank
+}
+
+// ## Terms for the claims
+
+pub spec fn State.batch_at(self, name: BatchName) -> Batch? { @batches.row(name)?.batch }
+
+pub spec fn State.stage_of(self, name: BatchName) -> Stage? { @batch_at(name)?.stage }
+
+pub spec fn State.label_at(self, name: BatchName, number: LabelNumber) -> Label? {
+  @labels.row((name, number))
+}
+
+// Whether the batch has labels left, and isn't stopped.
+spec fn State.is_ready(self, name: BatchName) -> Bool {
+  @batch_at(name) is some(batch)
+    and batch.done + batch.kept < batch.size
+    and batch.stage is not :stopped(_, _)
+}
+
+// Whether the batch is ready, and no other that's ready has an earlier turn.
+spec fn State.is_first(self, name: BatchName) -> Bool {
+  @is_ready(name) and every other: BatchName {
+    if @is_ready(other) { @turn_of(name) <= @turn_of(other) }
+  }
+}
+
+spec fn State.turn_of(self, name: BatchName) -> Int { @batches.row(name)?.turn else 0 }
