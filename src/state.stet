@@ -1,4 +1,6 @@
 // The stored data, and the rules that every change to it has to follow.
+part proofs/state
+
 import server/saved_state
 import server/store
 import /share/label { BatchName, BlankId, Job, LabelNumber, LabelText }
@@ -69,7 +71,37 @@ pub fn State.batch(self, name: BatchName) -> Batch {
   @batches.get(name)?.batch else fail Rejection.missing
 }
 
-pub fn State.labels_of(self, name: BatchName) -> List<Label> { @labels.all().under(name).values() }
+pub fn State.labels_of(self, name: BatchName) -> List<Label> {
+  claim if @is_whole(name) {
+    result.size == (@batch_at(name)?.size else 0)
+      and every index, label in result { @label_at(name, index + 1) == label }
+  }
+
+  rows = @labels.all().under(name).to_list()
+  spec keys = rows.map(row => row.0)
+  spec size = @batch_at(name)?.size else 0
+  prove every row in rows { @labels.row(row.0) == row.1 }
+  prove every key in keys { key.0 == name and @label_at(name, key.1) is not none }
+  prove every i in 0..rows.size {
+    every j in i + 1..rows.size { rows[i].0 < rows[j].0 }
+  }
+
+  prove every i in 0..keys.size {
+    every j in i + 1..keys.size { keys[i].1 < keys[j].1 }
+  }
+
+  prove every number: LabelNumber {
+    if @label_at(name, number) is not none { keys.has((name, number)) }
+  }
+
+  prove if @is_whole(name) {
+    keys.size == size and every i, key in keys { key.1 == i + 1 }
+  } by {
+    keys_count_up(keys, name, size)
+  }
+
+  rows.map(row => row.1)
+}
 
 pub data Named { name: BatchName, batch: Batch }
 
@@ -85,6 +117,37 @@ pub type Submitted = accepted | repeated
 
 // A batch is known by its name, so it's safe to send one again if the reply was lost.
 pub fn State.submit(edit self, name: BatchName, texts: [LabelText]) -> Submitted {
+  // **An accepted batch is saved whole,** with the texts that were sent, in order.
+  claim if succeeds and result is :accepted {
+    (old self).batch_at(name) is none
+      and @batch_at(name) is some(batch)
+      and batch.size == texts.size
+      and batch.done == 0
+      and batch.kept == 0
+      and batch.stage is :waiting
+      and every index, text in texts { @label_at(name, index + 1) == Label { text } }
+  }
+
+  claim @batches.differs_only_at(old @batches, name) and identical(@blanks, old @blanks)
+  claim every other: BatchName {
+    every number: LabelNumber {
+      if other != name or number > texts.size {
+        @label_at(other, number) == (old self).label_at(other, number)
+      }
+    }
+  }
+
+  // **Sending it again changes nothing,** so it isn't printed again. Nor does a refusal.
+  claim if fails or result is :repeated { identical(self, old self) }
+  claim if (old self).batch_at(name) is not none and (old self).is_whole(name) {
+    succeeds == (old self).has_texts(name, texts) and if succeeds { result is :repeated }
+  }
+
+  // A new batch is only refused for its size, or because too many are unfinished.
+  claim if (old self).batch_at(name) is none and 1 <= texts.size <= 10_000 {
+    (succeeds and result is :accepted) or fails Rejection.full
+  }
+
   size = LabelNumber.of(texts.size) else fail Rejection.size
   if @batches.has(name) {
     if @labels_of(name).map(label => label.text) != texts { fail Rejection.conflict }
@@ -271,3 +334,18 @@ spec fn State.is_first(self, name: BatchName) -> Bool {
 }
 
 spec fn State.turn_of(self, name: BatchName) -> Int { @batches.row(name)?.turn else 0 }
+
+// Whether the batch has a label for each of its numbers and no others, and just those that are
+// behind its current one are finished.
+pub spec fn State.is_whole(self, name: BatchName) -> Bool {
+  every number: LabelNumber {
+    (@label_at(name, number) is not none) == (number <= (@batch_at(name)?.size else 0))
+      and (@label_at(name, number)?.outcome is not none)
+        == (number <= (@batch_at(name)?.finished() else 0))
+  }
+}
+
+spec fn State.has_texts(self, name: BatchName, texts: [LabelText]) -> Bool {
+  @batch_at(name)?.size == texts.size
+    and every index, text in texts { @label_at(name, index + 1)?.text == text }
+}
