@@ -1,5 +1,5 @@
-// The stored data, and the rules that every change to it has to follow.
-part proofs/state
+// The stored data, and the changes to it. safeguards.stet has the rules that every change follows.
+part safeguards, proofs/state
 
 import server/saved_state
 import server/store
@@ -19,6 +19,8 @@ pub data Label { text: LabelText, outcome: Outcome? = none }
 // The label that a blank was used for.
 pub data Owner { batch: BatchName, number: LabelNumber }
 
+type Cause = report(Report) | verdict(number: LabelNumber, blank: BlankId, verdict: Verdict)
+
 // The batches that are ready are printed in the order of their turns.
 pub data Entry { turn: Int, batch: Batch }
 data EntryIndexes { line: store.Index<Int>, unfinished: store.Index<Int> }
@@ -37,35 +39,13 @@ pub type State {
   // Each blank that a label may be on. A faulty printer can offer one of these again.
   blanks: store.Table<BlankId, Owner, store.OnDisk> = store.Table(),
   turns_given: Int = 0,
+  // Why the latest batch to move did so. It's only here so that the rules can see it.
+  causes: store.Table<BatchName, Cause, store.Unsaved> = store.Table(),
 }
 
 pub State is store.Tables
 
 pub const database = saved_state.Database<State>.new()
-
-pub State is saved_state.Stored {
-  // This runs after every change, and nothing is saved if a rule is broken.
-  fn rules(before: State, after: State, edit tx: saved_state.Tx) {
-    texts_are_fixed = after.labels.all_changes(
-      before.labels,
-      (_, was, now) => was is none or was?.text == now?.text,
-    )
-    tx.guard_rule("a label is never removed or reworded", texts_are_fixed)
-
-    outcomes_are_fixed = after.labels.all_old_rows(before.labels, was => was.outcome is none)
-    tx.guard_rule("a label that's finished stays as it is", outcomes_are_fixed)
-
-    none_is_skipped = after.batches.all_changes(before.batches, (name, was, now) => {
-      passed = was?.batch.finished() else 0
-      now is some(entry)
-        and (entry.batch.finished() == passed
-          or (entry.batch.finished() == passed + 1
-            and after.labels.get((name, passed + 1))?.outcome is not none))
-    })
-
-    tx.guard_rule("a batch only moves past one label, which is finished", none_is_skipped)
-  }
-}
 
 pub fn State.batch(self, name: BatchName) -> Batch {
   @batches.get(name)?.batch else fail Rejection.missing
@@ -197,12 +177,18 @@ pub fn State.resolve(
   // Neither the printer nor the technician found anything on it, so its roll may be put back.
   if verdict is :reprint and before.stage is :stopped(_, :no_record) { @blanks.remove(blank) }
   @batches.put(name, Entry { turn: @next_turn(), batch })
+  @note_cause(name, :verdict(number, blank, verdict))
   batch
 }
 
 fn State.finish_label(edit self, name: BatchName, number: LabelNumber, outcome: Outcome) {
   is_there = @labels.update((name, number), label => { label.outcome = outcome })
   if not is_there { panic("a batch has all of its labels") }
+}
+
+fn State.note_cause(edit self, name: BatchName, take cause: Cause) {
+  @causes.clear()
+  @causes.put(name, cause)
 }
 
 fn State.next_turn(edit self) -> Int {
@@ -297,16 +283,11 @@ pub fn State.hear(edit self, report: Report) -> Heard? {
 
   if batch != before {
     _ = @batches.update(name, entry => { entry.batch = batch })
+    @note_cause(name, :report(report))
   }
 
   if step is :done(blank) { @finish_label(name, number, :done(blank)) }
   Heard { job, step }
-}
-
-// Whether the printer says that this very label is on the blank, and that the blank has left the
-// roll.
-fn vouches(report: Report, job: Job, blank: BlankId) -> Bool {
-  report.about == blank and report.printed == job and report.loaded != blank
 }
 
 // ## Terms for the claims

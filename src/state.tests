@@ -4,17 +4,27 @@ fn print_next(edit state: State, blank: BlankId) {
   expect state.hear(Report { loaded: none, about: blank, printed: heard.job })?.step == :done(blank)
 }
 
-// Returns whether the rules allow this edit, once the first of a batch's three labels is done.
-fn is_allowed(make_edit: fn(edit State)) -> Bool {
+const second = Job { batch: "p1", number: 2, text: "L2" }
+const offer = Report { loaded: "B", about: none, printed: none }
+const evidence = Report { loaded: "C", about: "B", printed: second }
+const no_record = Report { ..evidence, printed: none }
+const still_loaded = Report { ..evidence, loaded: "B" }
+
+// Returns the rule that this edit breaks, once the first of a batch's three labels is done on A,
+// and these reports have been heard.
+fn rule_broken(reports: [Report], make_edit: fn(edit State)) -> Text? {
   var before = State {}
   _ = before.submit("p1", ["L1", "L2", "L3"])
   print_next(edit before, "A")
+  for report in reports { _ = before.hear(report) }
 
   var after = copy before, tx = saved_state.fake_tx("", Moment.epoch())
   make_edit(edit after)
   saved_state.run_rules(before, after, edit tx)
-  tx.broken_rule is none
+  tx.broken_rule.map(rule => "{rule.text()}")
 }
+
+fn is_allowed(make_edit: fn(edit State)) -> Bool { rule_broken([], make_edit) is none }
 
 test "a label can't be reworded or removed" {
   expect not is_allowed(state => state.labels.put(("p1", 3), Label { text: "N" }))
@@ -27,13 +37,86 @@ test "a finished label can't be changed" {
 }
 
 test "a batch can't go back, vanish or pass a label that isn't finished" {
-  expect is_allowed(state => print_next(edit state, "B"))
+  expect rule_broken([offer], state => { _ = state.hear(evidence) }) is none
   expect not is_allowed(state => state.batches.put("p1", Entry { turn: 1, batch: Batch(3) }))
   expect not is_allowed(state => state.batches.remove("p1"))
-  expect not is_allowed(state => {
-    print_next(edit state, "B")
+  expect rule_broken([offer], state => {
+    _ = state.hear(evidence)
     state.labels.put(("p1", 2), Label { text: "L2" })
-  })
+  }) == "a batch only moves past one label, which is finished"
+}
+
+// Moves the batch as the report would, and does nothing else.
+fn State.move_batch(edit self, report: Report) {
+  _ = @batches.update("p1", entry => { _ = entry.batch.hear(second, report) })
+}
+
+const unearned = "a label is only done on a report, or kept on a verdict"
+const unfair = "a batch only moves as a report or a verdict allows"
+
+test "a label can't be marked done with no report" {
+  expect rule_broken([offer], state => {
+    state.move_batch(evidence)
+    state.finish_label("p1", 2, :done("B"))
+  }) == unearned
+
+  expect rule_broken([offer], state => state.finish_label("p1", 3, :done("B"))) == unearned
+}
+
+test "a label can't be marked done on a report that doesn't vouch for it" {
+  other_text = Report { ..evidence, printed: Job { ..second, text: "N" } }
+  report = each(no_record, still_loaded, other_text, Report { ..evidence, about: "A" })
+  expect rule_broken([offer], state => {
+    _ = state.hear(evidence)
+    state.note_cause("p1", :report(report))
+  }) == unearned
+}
+
+test "a label can't be finished on another blank, or in another way" {
+  expect rule_broken([offer], state => {
+    _ = state.hear(evidence)
+    state.finish_label("p1", 2, each(Outcome.done("C"), :kept("B")))
+  }) == unearned
+
+  expect rule_broken([offer, no_record], state => {
+    _ = state.resolve("p1", 2, "B", :keep)
+    state.finish_label("p1", 2, each(Outcome.done("B"), :kept("C")))
+  }) == unearned
+}
+
+test "a stopped batch can't go on without a verdict on that stop" {
+  expect rule_broken([offer, no_record], state => {
+    _ = state.batches.update("p1", entry => { _ = entry.batch.resolve(2, "B", :reprint) })
+  }) == unfair
+
+  cause = each(Cause.verdict(1, "B", :reprint), :verdict(2, "A", :reprint), :verdict(2, "B", :keep))
+  expect rule_broken([offer, no_record], state => {
+    _ = state.resolve("p1", 2, "B", :reprint)
+    state.note_cause("p1", cause)
+  }) == unfair
+}
+
+test "a batch can't forget the blank that its label was sent for" {
+  expect rule_broken([offer], state => {
+    state.move_batch(no_record)
+    _ = state.resolve("p1", 2, "B", :reprint)
+  }) == unfair
+}
+
+test "a used blank can't be taken again or forgotten" {
+  not_fresh = "a label is only sent for an unused blank, which is then its own"
+  report = Report { ..offer, loaded: each("A", "B") }
+  expect rule_broken([], state => {
+    state.move_batch(report)
+    state.note_cause("p1", :report(report))
+  }) == not_fresh
+
+  freed = "a blank is only freed if nothing was found on it"
+  expect rule_broken([], state => state.blanks.remove("A")) == freed
+  expect rule_broken([offer, still_loaded], state => {
+    _ = state.resolve("p1", 2, "B", :reprint)
+    state.blanks.remove("B")
+  }) == freed
 }
 
 test "a report is ignored when no batch is in line" {

@@ -1,0 +1,110 @@
+// The rules that every change to the stored data has to follow. They're written apart from the
+// decisions in batch.stet, so that one slip can't be in both.
+part of state
+
+pub State is saved_state.Stored {
+  // This runs after every change, and nothing is saved if a rule is broken.
+  fn rules(before: State, after: State, edit tx: saved_state.Tx) {
+    texts_are_fixed = after.labels.all_changes(
+      before.labels,
+      (_, was, now) => was is none or was?.text == now?.text,
+    )
+    tx.guard_rule("a label is never removed or reworded", texts_are_fixed)
+
+    outcomes_are_fixed = after.labels.all_old_rows(before.labels, was => was.outcome is none)
+    tx.guard_rule("a label that's finished stays as it is", outcomes_are_fixed)
+
+    none_is_skipped = after.batches.all_changes(before.batches, (name, was, now) => {
+      passed = was?.batch.finished() else 0
+      now is some(entry)
+        and (entry.batch.finished() == passed
+          or (entry.batch.finished() == passed + 1
+            and after.labels.get((name, passed + 1))?.outcome is not none))
+    })
+
+    tx.guard_rule("a batch only moves past one label, which is finished", none_is_skipped)
+
+    outcomes_are_earned = after.labels.all_changes(before.labels, ((name, number), _, now) => {
+      label = now else return true
+      outcome = label.outcome else return true
+      was = before.batches.get(name)?.batch else return false
+      was.current() == number
+        and after.batches.get(name)?.batch.finished() == number
+        and after.causes.get(name) is some(cause)
+        and is_earned(outcome, Job { batch: name, number, text: label.text }, was.stage, cause)
+    })
+
+    tx.guard_rule("a label is only done on a report, or kept on a verdict", outcomes_are_earned)
+
+    moves_are_fair = after.batches.all_changes(before.batches, (name, was, now) => {
+      batch = now?.batch else return false
+      earlier = was?.batch else return batch.finished() == 0 and batch.stage is :waiting
+      number = earlier.current() else return false
+      outcome = after.labels.get((name, number))?.outcome
+      counts_follow(earlier, batch, outcome)
+        and after.causes.get(name) is some(cause)
+        and may_move(number, earlier.stage, batch.stage, outcome, cause)
+    })
+
+    tx.guard_rule("a batch only moves as a report or a verdict allows", moves_are_fair)
+
+    blanks_are_fresh = after.batches.all_changes(before.batches, (name, was, now) => {
+      some(:sent(blank)) = now?.batch.stage else return true
+      not before.blanks.has(blank)
+        and after.blanks.get(blank) is some(owner)
+        and owner.batch == name
+        and owner.number == was?.batch.current()
+    })
+
+    tx.guard_rule(
+      "a label is only sent for an unused blank, which is then its own",
+      blanks_are_fresh,
+    )
+
+    blanks_are_remembered = after.blanks.all_changes(before.blanks, (blank, was, now) => {
+      owner = was else return true
+      now is none
+        and before.batches.get(owner.batch)?.batch.stage == :stopped(blank, :no_record)
+        and after.batches.get(owner.batch)?.batch.stage == :waiting
+        and after.causes.get(owner.batch) == :verdict(owner.number, blank, :reprint)
+    })
+
+    tx.guard_rule("a blank is only freed if nothing was found on it", blanks_are_remembered)
+  }
+}
+
+// Whether a label that was at this stage may be finished in this way.
+fn is_earned(outcome: Outcome, job: Job, stage: Stage, cause: Cause) -> Bool {
+  match outcome {
+    :done(blank) =>
+      stage == :sent(blank) and cause is :report(report) and vouches(report, job, blank)
+    :kept(blank) =>
+      stage is :stopped(at, _) and at == blank and cause == :verdict(job.number, blank, :keep)
+  }
+}
+
+// Whether the printer says that this very label is on the blank, and that the blank has left the
+// roll.
+fn vouches(report: Report, job: Job, blank: BlankId) -> Bool {
+  report.about == blank and report.printed == job and report.loaded != blank
+}
+
+// Whether the counts that STATUS shows have moved just as the current label's outcome says.
+fn counts_follow(was: Batch, now: Batch, outcome: Outcome?) -> Bool {
+  now.size == was.size
+    and now.done - was.done == (if outcome is some(:done(_)) { 1 } else { 0 })
+    and now.kept - was.kept == (if outcome is some(:kept(_)) { 1 } else { 0 })
+}
+
+// Whether the current label may take this step, which leaves it with this outcome.
+fn may_move(number: LabelNumber, from: Stage, to: Stage, outcome: Outcome?, cause: Cause) -> Bool {
+  match (from, to, cause) {
+    (:waiting, :sent(blank), :report(report)) => report.loaded == blank and outcome is none
+    (:sent(blank), :waiting, :report(_)) => outcome == :done(blank)
+    (:sent(blank), :stopped(at, _), :report(report)) =>
+      at == blank and report.about == blank and outcome is none
+    (:stopped(blank, _), :waiting, :verdict(named, at, verdict)) =>
+      named == number and at == blank and (outcome is none) == (verdict is :reprint)
+    else => false
+  }
+}
