@@ -6,6 +6,7 @@ limits src/main.stet
   may connect to $--printer
   may read $BACKUP_SENT
   may edit $--data
+  nobody may use saved_state.Tx.skip_proof
 
 limits src/printer/main.stet
   may listen on $--listen

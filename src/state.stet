@@ -128,6 +128,8 @@ pub fn State.submit(edit self, name: BatchName, texts: [LabelText]) -> Submitted
     (succeeds and result is :accepted) or fails Rejection.full
   }
 
+  claim if (old self).is_valid() { @is_valid() }
+
   size = LabelNumber.of(texts.size) else fail Rejection.size
   if @batches.has(name) {
     if @labels_of(name).map(label => label.text) != texts { fail Rejection.conflict }
@@ -168,6 +170,8 @@ pub fn State.resolve(
   } else {
     identical(@labels, old @labels)
   }
+
+  claim if (old self).is_valid() { @is_valid() }
 
   before = @batch(name)
   var batch = before
@@ -268,6 +272,8 @@ pub fn State.hear(edit self, report: Report) -> Heard? {
       identical(self, old self)
     }
   }
+
+  claim if (old self).is_valid() { @is_valid() }
 
   Named { name, batch: before } = try @first_in_line()
   number = before.current() else panic("a batch that's in line is unfinished")
