@@ -6,6 +6,7 @@ limits src/main.stet
   may connect to $--printer
   may read $BACKUP_SENT
   may edit $--data
+  only src/link may use net.connect
   nobody may use saved_state.Tx.skip_proof
 
 limits src/printer/main.stet

@@ -8,10 +8,33 @@ import tasks
 import server/listener
 import server/saved_state
 import server/saved_state_disk
+import ./batch { Batch }
 import ./condition { Gauge }
+import ./link { Link }
 import ./spool
-import ./state { database }
+import ./state { database, State }
 import ./talk
+
+// The saved data only changes by a batch, a verdict or a report, so their claims cover every
+// change.
+claim never uses saved_state.Database.change except [
+  talk.save_batch,
+  talk.save_verdict,
+  spool.save_report,
+]
+
+claim never uses State.submit except [talk.save_batch]
+claim never uses State.resolve except [talk.save_verdict]
+claim never uses State.hear except [spool.save_report]
+claim never uses talk.save_batch except [talk.respond]
+claim never uses talk.save_verdict except [talk.respond]
+claim never uses spool.save_report except [spool.run]
+claim never uses Batch.hear except [State.hear]
+claim never uses Batch.resolve except [State.resolve]
+
+// Nothing reaches the printer but the frames of the spooler's loop.
+claim never uses link.connect except [spool.run]
+claim never uses Link.exchange except [spool.run]
 
 type Timeout = Duration where it > 0s, "has to be more than 0"
 

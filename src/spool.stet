@@ -27,6 +27,9 @@ pub fn run(printer: settings.Peer, timeout: Duration) {
     }
   }
 
+  // The only reports that are acted on are the printer's latest.
+  claim before save_report(report) { last Link.exchange returned latest and latest == report }
+
   var retries = backoff.Backoff.new(Int.max_value(), first_retry_delay, max_retry_delay)
   while not tasks.is_canceled() {
     work_through_queue(printer, timeout, edit retries) catch e {
@@ -48,6 +51,9 @@ fn note_failure(condition: Condition, cause: error.Error) {
 
 // Waits for a batch, and then stays connected to the printer until the queue is empty.
 fn work_through_queue(printer: settings.Peer, timeout: Duration, edit retries: backoff.Backoff) {
+  // No frame follows one that wasn't acknowledged. The next call opens a new connection.
+  claim before Link.exchange(_, _) { not Link.exchange failed _ }
+
   work = database.watch(state => state.first_in_line() is not none)
   if not work.is_due() {
     _ = Gauge.set(:idle)
@@ -83,7 +89,10 @@ fn try_label(edit printer: Link, sent_for: BlankId?) -> Condition {
 fn save_report(report: Report) -> Heard? {
   claim if succeeds {
     any saved_state.Database<State>.change<Heard?>(_, _) returned saved { saved == result }
+      and any State.hear(_, _) returned heard { heard == result }
   }
+
+  claim before State.hear(_, heard) { heard == report }
 
   database.change(rules.no_caller(), (state, tx) => {
     tx.allow_when_full()  // Progress may use the room that's held back from new batches.

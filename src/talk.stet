@@ -4,14 +4,15 @@ import error
 import net
 import server/listener
 import server/rules
+import server/saved_state
 import server/store
-import /share/label { BatchName }
-import ./batch { Batch }
+import /share/label { BatchName, BlankId, LabelNumber, LabelText }
+import ./batch { Batch, Verdict }
 import ./condition { Gauge }
 import ./rejection { Rejection }
 import ./replies
 import ./requests { Request }
-import ./state { database }
+import ./state { database, State, Submitted }
 
 // WAIT replies after this long at the latest, so a client that has gone doesn't keep its place.
 const max_wait = 1m
@@ -56,11 +57,22 @@ pub fn send_goodbye(socket: net.Conn, reason: listener.EndReason) {
 }
 
 fn respond(edit connection: listener.Connection, request: Request) -> Text {
+  // A batch is saved as it was sent, and its reply is the answer of the change that saved it.
+  claim before save_batch(name, texts) {
+    request is :submit(sent_name, sent_texts) and sent_name == name and sent_texts == texts
+  }
+
+  claim if succeeds and request is :submit(_, texts) {
+    last save_batch returned submitted and result == "OK {submitted.name} {texts.size}"
+  }
+
+  // A stopped batch only gets the verdict that a technician sent.
+  claim before State.resolve(_, name, number, blank, verdict) {
+    request == :resolve(name, number, blank, verdict)
+  }
+
   match request {
-    :submit(name, texts) => {
-      submitted = database.change(rules.no_caller(), (state, _) => state.submit(name, texts))
-      "OK {submitted.name} {texts.size}"
-    }
+    :submit(name, texts) => "OK {save_batch(name, texts).name} {texts.size}"
     :status(name) => "OK {replies.status(name, database.state().batch(name))}"
     :labels(name) => {
       saved = database.state()
@@ -71,15 +83,31 @@ fn respond(edit connection: listener.Connection, request: Request) -> Text {
     :batches => "OK {replies.batches(database.state().unfinished())}"
     :wait(name) => "OK {replies.status(name, wait_for_batch(edit connection, name))}"
     :printer => "OK {Gauge.condition().name}"
-    :resolve(name, number, blank, verdict) => {
-      batch = database.change(rules.no_caller(), (state, tx) => {
-        tx.allow_when_full()
-        state.resolve(name, number, blank, verdict)
-      })
-
-      "OK {replies.status(name, batch)}"
-    }
+    :resolve(name, number, blank, verdict) =>
+      "OK {replies.status(name, save_verdict(name, number, blank, verdict))}"
   }
+}
+
+// Returns once the batch is on disk.
+fn save_batch(name: BatchName, texts: [LabelText]) -> Submitted {
+  claim if succeeds {
+    any saved_state.Database<State>.change<Submitted>(_, _) returned saved { saved == result }
+      and any State.submit(_, _, _) returned submitted { submitted == result }
+  }
+
+  claim before State.submit(_, saved_name, saved_texts) {
+    saved_name == name and saved_texts == texts
+  }
+
+  database.change(rules.no_caller(), (state, _) => state.submit(name, texts))
+}
+
+// Returns the batch once the verdict is on disk.
+fn save_verdict(name: BatchName, number: LabelNumber, blank: BlankId, verdict: Verdict) -> Batch {
+  database.change(rules.no_caller(), (state, tx) => {
+    tx.allow_when_full()
+    state.resolve(name, number, blank, verdict)
+  })
 }
 
 // Returns the batch once it has finished or stopped, the time is up, or the server is shutting
