@@ -1,7 +1,7 @@
 // The wording of the replies that describe batches. README.md explains them.
-import /share/label { BatchName }
+import /share/label { BatchName, LabelNumber, max_batch_size }
 import ./batch { Batch, Stage }
-import ./state { Label, Named }
+import ./state { Named, Owner, State }
 
 pub fn status(name: BatchName, batch: Batch) -> Text {
   counts = "labels={batch.size} done={batch.done} kept={batch.kept}"
@@ -15,9 +15,21 @@ pub fn status(name: BatchName, batch: Batch) -> Text {
 
 pub fn batches(all: [Named]) -> Text { listing(all.map(each => status(each.name, each.batch))) }
 
-pub fn labels(batch: Batch, all: [Label]) -> Text {
+pub fn labels(state: State, name: BatchName) -> Text {
+  // It has a line for each of the batch's labels, in order, which shows what's saved of that label.
+  claim succeeds == (state.batch_at(name) is not none)
+  claim if succeeds and state.is_whole(name) and state.batch_at(name) is some(batch) {
+    result == listed(range_list(0, batch.size).map(index => line_for(state, name, index + 1)))
+  }
+
+  batch = state.batch(name)
   var lines = List<Text>()
-  for index, label in all {
+  for index, label in state.labels_of(name) {
+    invariant lines.size == index
+    invariant if state.is_whole(name) {
+      every i, line in lines { line == line_for(state, name, i + 1) }
+    }
+
     number = index + 1
     standing = match label.outcome {
       some(:done(blank)) => "done {blank}"
@@ -27,6 +39,11 @@ pub fn labels(batch: Batch, all: [Label]) -> Text {
     }
 
     lines.push("{number} {standing} {label.text}")
+  }
+
+  prove if state.is_whole(name) {
+    lines.map(line => line.bytes)
+      == range_list(0, batch.size).map(index => line_for(state, name, index + 1))
   }
 
   listing(lines)
@@ -42,7 +59,28 @@ fn describe(stage: Stage) -> Text {
 
 // The number of lines, and then the lines.
 fn listing(lines: [Text]) -> Text {
+  claim result == listed(lines.map(line => line.bytes))
+
   var text = "{lines.size}"
   for line in lines { text.add("\n{line}") }
   text
+}
+
+spec fn listed(lines: [[u8]]) -> [u8] { decimal(lines.size) + lines.flat_map(line => "\n" + line) }
+
+// A label's line in the reply to LABELS, as README.md spells it.
+spec fn line_for(state: State, name: BatchName, place: Int) -> [u8] {
+  if not 1 <= place <= max_batch_size { return [] }
+  number: LabelNumber = place
+  label = state.label_at(name, number) else return []
+  blank = state.blank_of(Owner { batch: name, number })
+  word: [u8] = match label.outcome {
+    some(:done(_)) => "done"
+    some(:kept(_)) => "kept"
+    none if blank is none => "waiting"
+    none => if state.stage_of(name) is some(:sent(_)) { "sent" } else { "unclear" }
+  }
+
+  shown: [u8] = if blank is some(id) { id } else { "*" }
+  decimal(number) + " " + word + " " + shown + " " + label.text.bytes
 }

@@ -25,6 +25,8 @@ pub const options: listener.Options = listener.Options {
 }
 
 pub fn handle_connection(edit connection: listener.Connection) {
+  claim before respond(_, request) { last requests.read returned sent and sent == request }
+
   loop {
     connection.mark_idle()  // A shutdown doesn't wait for a connection that is between requests.
 
@@ -74,12 +76,7 @@ fn respond(edit connection: listener.Connection, request: Request) -> Text {
   match request {
     :submit(name, texts) => "OK {save_batch(name, texts).name} {texts.size}"
     :status(name) => "OK {replies.status(name, database.state().batch(name))}"
-    :labels(name) => {
-      saved = database.state()
-      batch = saved.batch(name)
-      labels = store.read_state(copy saved, state => state.labels_of(name))
-      "OK {replies.labels(batch, labels)}"
-    }
+    :labels(name) => "OK {store.read_state(database.state(), state => replies.labels(state, name))}"
     :batches => "OK {replies.batches(database.state().unfinished())}"
     :wait(name) => "OK {replies.status(name, wait_for_batch(edit connection, name))}"
     :printer => "OK {Gauge.condition().name}"
