@@ -1,111 +1,153 @@
-// A proof that the rules in batch.stet print each label exactly once. No program imports this.
+// A proof that the rules in state.stet and batch.stet print each label of every batch exactly once.
+// No program imports this.
 //
-// A Shop has a real Batch, and around it a model of the spooler's loop, the link, a printer that
-// follows PRINTER.md, and a technician who tells the truth. Each method is something that can
-// happen at any time, with any arguments, so the claims hold after every sequence of them. A frame
-// that's lost or damaged is one that's never delivered.
-import /share/label { BatchName, BlankId, Job, LabelText, max_batch_size }
+// A Shop has the real State, and around it a model of the spooler's loop, the link, a printer, and
+// a technician who tells the truth. Each method is something that can happen at any time, with any
+// arguments, so the claims hold after every sequence of them. A frame that's lost or damaged is one
+// that's never delivered. The printer follows PRINTER.md, except that it may break rule 2: it can
+// load a blank that has been printed on, and then prints over what's there.
+import /share/label { BatchName, BlankId, Job, LabelNumber, LabelText }
 import /share/message { Command, Report }
-import ./batch { Batch, Verdict }
+import ./batch { Verdict }
+import ./state { Owner, State }
+
+// Someone else's labels, which never pass through the spooler, have this name.
+const stranger: BatchName = "stranger"
 
 pub type Shop {
-  name: BatchName,
-  texts: List<LabelText>,
-  batch: Batch,
-  finished_on: List<BlankId> = [],  // The blank that's reported for each finished label.
-  frames: List<Command> = [],       // All that the spooler has ever sent.
-  frames_passed: Size = 0,          // The printer ignores those before this.
-  reply: Report? = none,            // Its reply to the latest that it acted on.
+  state: State = State(),
+  accepted: Map<BatchName, List<LabelText>> = Map(),  // What technicians were told is saved.
+  frames: List<Command> = [],                         // All that the spooler has ever sent.
+  frames_passed: Size = 0,                            // The printer ignores those before this.
+  reply: Report? = none,                              // Its reply to the latest that it acted on.
   loaded: BlankId? = none,
   ink: Map<BlankId, Job> = Map(),  // What has really come out, whatever anyone remembers.
+  has_spoiled: Bool = false,       // One of our labels has been printed over with another.
+  has_doubled: Bool = false,       // One has been printed over with itself.
+  has_forgotten: Bool = false,     // The printer has answered without its record.
 }
-  claim @texts.size == @batch.size and @finished_on.size == @batch.finished()
+  claim @state.is_valid() and @state.batch_at(stranger) is none
+
+  // **No accepted batch is lost.**
+  claim every name, texts in @accepted { @state.has_texts(name, texts) }
 
   // **No label comes out twice.**
   claim every first_blank, first in @ink {
     every second_blank, second in @ink {
-      if first.batch == @name and second.batch == @name and first.number == second.number {
+      if first.batch != stranger and first.batch == second.batch and first.number == second.number {
         first_blank == second_blank
       }
     }
   }
 
   // **No label is skipped.** Each that's finished is really on its blank, with the right text.
-  claim every index, blank in @finished_on {
-    @ink.get(blank) is some(job) and job.number == index + 1 and is_ours(job, @name, @texts)
-  }
-
-  // **Nothing else comes out,** apart from the current label, on the blank that the batch
-  // remembers.
-  claim every blank, job in @ink {
-    if job.batch == @name {
-      is_ours(job, @name, @texts)
-        and if job.number <= @finished_on.size {
-          @finished_on[job.number - 1] == blank
-        } else {
-          job.number == @finished_on.size + 1 and @batch.blank() == blank
-        }
+  claim every name: BatchName {
+    every number: LabelNumber {
+      if @state.label_at(name, number) is some(label)
+          and label.outcome is some(:done(blank) | :kept(blank)) {
+        @ink.get(blank) == Job { batch: name, number, text: label.text }
+      }
     }
   }
 
-  // The rest is why those hold. Any PRINT that could still take effect is for that label and blank.
+  // **No label is printed over.** The one exception looks just like a PRINT that was lost: a
+  // printer that has both forgotten a label and loaded its blank again is sent that same label
+  // again.
+  claim not @has_spoiled and (@has_forgotten or not @has_doubled)
+
+  // **Nothing else comes out,** apart from each batch's current label, on the blank that's saved.
+  claim every blank, job in @ink {
+    if job.batch != stranger { is_saved_on(@state, job, blank) }
+  }
+
+  // The rest is why those hold. Any PRINT that could still take effect is for such a label and
+  // blank.
   claim @frames_passed <= @frames.size
   claim every index in @frames_passed..@frames.size {
     if @frames[index] is :print(blank, job) {
-      @batch.stage == :sent(blank)
-        and job.number == @finished_on.size + 1
-        and is_ours(job, @name, @texts)
+      index == @frames_passed
+        and @state.stage_of(job.batch) == :sent(blank)
+        and is_saved_on(@state, job, blank)
+        and (@has_forgotten or not is_inked(@ink, blank))
     }
   }
 
-  // The printer may forget a label, but doesn't invent one, or load one that has come out.
+  // The printer may forget a label, but doesn't invent one.
   claim if @reply is some(report) and report.printed is some(job) {
     report.about is some(blank) and @ink.get(blank) == job
   }
-  claim if @loaded is some(blank) { not @ink.has(blank) }
+  claim if @reply is some(report) and report.printed is none and report.about is some(blank) {
+    @has_forgotten or not is_inked(@ink, blank)
+  }
 
-fn is_ours(job: Job, name: BatchName, texts: [LabelText]) -> Bool {
-  job.batch == name and job.number <= texts.size and job.text == texts[job.number - 1]
+spec fn is_inked(ink: Map<BlankId, Job>, blank: BlankId) -> Bool {
+  ink.get(blank) is some(job) and job.batch != stranger
 }
 
-pub fn Shop.new(name: BatchName, take texts: List<LabelText>) -> Shop {
-  require 1 <= texts.size <= max_batch_size
-
-  Shop { name, batch: Batch(texts.size), texts }
+// Whether the job is one of the saved labels, and this is the blank that LABELS shows for it.
+spec fn is_saved_on(state: State, job: Job, blank: BlankId) -> Bool {
+  state.label_at(job.batch, job.number)?.text == job.text
+    and state.blank_of(Owner { batch: job.batch, number: job.number }) == blank
 }
 
-fn Shop.current_job(self) -> Job? {
-  number = try @batch.current()
-  Job { batch: @name, number, text: @texts[number - 1] }
-}
+pub fn Shop.new() -> Shop { Shop {} }
 
 // ## The spooler
 
-// It begins a label, its time runs out, or it starts again after a crash.
-pub fn Shop.ask(edit self) { @frames.push(:ask(@batch.blank())) }
+// It begins a label, its time runs out, or it starts again after a crash. It's safe whichever blank
+// it asks about.
+pub fn Shop.ask(edit self, about: BlankId?) { @frames.push(:ask(about)) }
 
 // It gets the reply to its latest frame. It may crash after it has saved, and before it sends.
 pub fn Shop.acknowledge(edit self, crashes: Bool) {
   if @frames_passed != @frames.size { return }
   report = @reply else return
-  job = @current_job() else return
-  match @batch.hear(job, report) {
-    :print(blank) => if not crashes { @frames.push(:print(blank, job)) }
-    :done(blank) => @finished_on.push(blank)
-    :stop(_) | :out_of_blanks | :used_blank | :ignored => {}
+  spec before = @state
+  heard = @state.hear(report) else return
+  prove @state.is_valid() and @state.batch_at(stranger) is none
+  prove every name: BatchName { @state.batch_at(name)?.size == before.batch_at(name)?.size }
+  prove every name: BatchName {
+    every number: LabelNumber {
+      @state.label_at(name, number)?.text == before.label_at(name, number)?.text
+    }
   }
+
+  prove every name, texts in @accepted { @state.has_texts(name, texts) }
+  prove every label: Owner {
+    if before.blank_of(label) is some(blank) { @state.blank_of(label) == blank }
+  }
+
+  prove every blank, job in @ink {
+    if job.batch != stranger { is_saved_on(@state, job, blank) }
+  }
+
+  prove if heard.step is :print(blank) { is_saved_on(@state, heard.job, blank) }
+  prove every name: BatchName {
+    every number: LabelNumber {
+      if @state.label_at(name, number) is some(label)
+          and label.outcome is some(:done(blank) | :kept(blank)) {
+        @ink.get(blank) == Job { batch: name, number, text: label.text }
+      }
+    }
+  }
+
+  if heard.step is :print(blank) and not crashes { @frames.push(:print(blank, heard.job)) }
 }
 
 // ## The printer
 
 // Any frame that was ever sent arrives, for the first time or again. After a print, `next` is
-// loaded.
+// loaded, which may be the same blank.
 pub fn Shop.deliver(edit self, index: Size, next: BlankId?, remembers: Bool) {
   if not @frames_passed <= index < @frames.size { return }
   command = @frames[index]
   if command is :print(blank, job) and @loaded == blank {
+    if @ink.get(blank) is some(there) and there.batch != stranger {
+      if there == job { @has_doubled = true } else { @has_spoiled = true }
+    }
+
     @ink[blank] = job
-    @loaded = if next is some(fresh) and not @ink.has(fresh) { fresh } else { none }
+    @loaded = next
   }
 
   about: BlankId? = match command {
@@ -113,30 +155,35 @@ pub fn Shop.deliver(edit self, index: Size, next: BlankId?, remembers: Bool) {
     :print(blank, _) => blank
   }
 
+  if not remembers { @has_forgotten = true }
   printed: Job? = if remembers and about is some(blank) { @ink.get(blank) } else { none }
   @reply = Report { loaded: @loaded, about, printed }
   @frames_passed = index + 1
 }
 
 // A blank jams, or the roll runs out, is changed or is put back.
-pub fn Shop.load(edit self, next: BlankId?) {
-  @loaded = if next is some(fresh) and not @ink.has(fresh) { fresh } else { none }
-}
+pub fn Shop.load(edit self, next: BlankId?) { @loaded = next }
 
-// Some other batch's label takes the blank that's loaded.
-pub fn Shop.print_other(edit self, job: Job) {
-  if job.batch == @name { return }
+// Someone else's label takes the blank that's loaded, if that's untouched.
+pub fn Shop.print_other(edit self, number: LabelNumber, text: LabelText) {
   blank = @loaded else return
+  if @ink.has(blank) { return }
   @loaded = none
-  @ink[blank] = job
+  @ink[blank] = Job { batch: stranger, number, text }
 }
 
-// ## The technician
+// ## The technicians
 
-// They look for the label on the blank that the stop names, and say what they found.
-pub fn Shop.inspect(edit self) {
-  :stopped(blank, _) = copy @batch.stage else return
-  job = @current_job() else return
-  verdict: Verdict = if @ink.get(blank) == job { :keep } else { :reprint }
-  if @batch.resolve(job.number, blank, verdict) and verdict is :keep { @finished_on.push(blank) }
+// They send a batch, which may be one that they've sent before.
+pub fn Shop.submit(edit self, name: BatchName, texts: List<LabelText>) {
+  if name == stranger { return }
+  _ = @state.submit(name, texts) catch _ { return }
+  @accepted[name] = texts
+}
+
+// They look for a label on a blank, and say what they found. That may be late, or not asked for.
+pub fn Shop.inspect(edit self, name: BatchName, number: LabelNumber, blank: BlankId) {
+  is_there = @ink.get(blank) is some(job) and job.batch == name and job.number == number
+  verdict: Verdict = if is_there { :keep } else { :reprint }
+  _ = @state.resolve(name, number, blank, verdict) catch _ { return }
 }

@@ -1,39 +1,74 @@
 // A model in which nothing could be printed would meet its claims too, so these show that it moves.
+import ./batch { Stage }
+import ./replies
 
 fn Shop.round_trip(edit self, next: BlankId?, remembers: Bool = true) {
   @deliver(@frames.size - 1, next, remembers)
   @acknowledge(crashes: false)
 }
 
+fn Shop.ask_and_hear(edit self, about: BlankId?) {
+  @ask(about)
+  @round_trip(none)
+}
+
+fn Shop.listing(self, name: BatchName) -> Text { replies.labels(@state, name) }
+
 // The first label has been sent for blank A, and that frame hasn't arrived.
 fn shop_with_frame_on_its_way() -> Shop {
-  var shop = Shop("p1", ["L1", "L2"])
+  var shop = Shop()
+  shop.submit("p1", ["L1", "L2"])
   shop.load("A")
-  shop.ask()
-  shop.round_trip(none)
+  shop.ask_and_hear(none)
   shop
 }
 
 test "a batch is printed to its end, past a lost record" {
   var shop = shop_with_frame_on_its_way()
   shop.round_trip("B", remembers: false)
-  shop.inspect()
-  shop.ask()
-  shop.round_trip(none)
+  shop.inspect("p1", 1, "A")
+  shop.ask_and_hear(none)
   shop.round_trip("C")
-  expect shop.finished_on == ["A", "B"] and shop.batch.done == 1 and shop.batch.kept == 1
+  expect shop.listing("p1") == "2\n1 kept A L1\n2 done B L2"
+  expect shop.state.batch("p1").done == 1 and shop.state.batch("p1").kept == 1
 }
 
 test "a frame that arrives after a reprint does nothing, even if its blank is put back" {
   var shop = shop_with_frame_on_its_way()
   shop.load("B")
-  shop.ask()
-  shop.round_trip(none)
-  shop.inspect()
-  shop.ask()
-  shop.round_trip(none)
+  shop.ask_and_hear("A")
+  shop.inspect("p1", 1, "A")
+  shop.ask_and_hear(none)
   shop.round_trip("A")
 
   shop.deliver(1, none, remembers: true)
-  expect shop.ink.keys() == ["B"] and shop.finished_on == ["B"]
+  expect shop.ink.keys() == ["B"] and shop.listing("p1") == "2\n1 done B L1\n2 waiting * L2"
+}
+
+test "a second batch passes one whose blank is still loaded, once there's another blank" {
+  var shop = shop_with_frame_on_its_way()
+  shop.submit("p2", ["N"])
+  shop.round_trip("A")
+  expect shop.state.batch("p1").stage == Stage.stopped("A", :still_loaded)
+  shop.ask_and_hear(none)
+  expect shop.listing("p2") == "1\n1 waiting * N"
+
+  shop.load("B")
+  shop.ask_and_hear(none)
+  shop.round_trip("C")
+  expect shop.ink.keys() == ["A", "B"] and shop.listing("p2") == "1\n1 done B N"
+}
+
+test "someone else's label on the blank stops the batch" {
+  var shop = shop_with_frame_on_its_way()
+  shop.print_other(1, "L1")
+  shop.round_trip(none)
+  expect shop.state.batch("p1").stage == Stage.stopped("A", :another_label)
+}
+
+test "a printer that keeps a blank loaded and forgets its label is sent that label again" {
+  var shop = shop_with_frame_on_its_way()
+  shop.round_trip("A", remembers: false)
+  shop.round_trip("B")
+  expect shop.has_doubled and shop.ink.keys() == ["A"]
 }

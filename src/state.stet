@@ -47,6 +47,8 @@ pub State is store.Tables
 
 pub const database = saved_state.Database<State>.new()
 
+pub fn State.new() -> State { State {} }
+
 pub fn State.batch(self, name: BatchName) -> Batch {
   @batches.get(name)?.batch else fail Rejection.missing
 }
@@ -332,7 +334,7 @@ pub spec fn State.is_whole(self, name: BatchName) -> Bool {
   }
 }
 
-spec fn State.has_texts(self, name: BatchName, texts: [LabelText]) -> Bool {
+pub spec fn State.has_texts(self, name: BatchName, texts: [LabelText]) -> Bool {
   @batch_at(name)?.size == texts.size
     and every index, text in texts { @label_at(name, index + 1)?.text == text }
 }

@@ -68,6 +68,10 @@ fn respond(edit connection: listener.Connection, request: Request) -> Text {
     last save_batch returned submitted and result == "OK {submitted.name} {texts.size}"
   }
 
+  claim if succeeds and request is :labels(name) {
+    any replies.labels(_, listed) returned lines { listed == name and result == "OK {lines}" }
+  }
+
   // A stopped batch only gets the verdict that a technician sent.
   claim before State.resolve(_, name, number, blank, verdict) {
     request == :resolve(name, number, blank, verdict)
