@@ -1,0 +1,173 @@
+// Compares the real spooler with a plain list of batches, which is written from README.md and
+// NOTES.md. The printer may say anything, and the power fails before each of its reports.
+import server/scenarios { listen_at, power_loss, start, write_bytes }
+import /share/frame { Frame }
+import /share/label { LabelText }
+import ./helpers { batch }
+import ./main
+
+with scenarios
+
+// These are few, so that they're often repeated.
+type Name = p | q | r
+type Blank = a | b | c | d
+
+type Record = this_label | nothing | another_label
+type Word = keep | reprint
+
+type Action =
+  | submit(Name, is_long: Bool)
+  | report(loaded: Blank?, Record)
+  | print(Blank, next: Blank?, Record)  // Two reports, which would take a label from start to end.
+  | answer(Name, Word, Blank?)          // With no blank, it names the one that the batch has.
+
+type Actions = List<Action> where it.size <= 16
+
+data PlainBatch {
+  name: Name,
+  texts: List<Text>,
+  finished: List<Text> = [],  // "done BLANK" or "kept BLANK"
+  blank: Blank? = none,
+  doubt: Text? = none,
+}
+
+// The batches are in the order of their turns.
+data Plain { batches: List<PlainBatch> = [], used: List<Blank> = [] }
+
+fn spelled(blank: Blank?) -> Text { blank?.name else "*" }
+
+fn PlainBatch.number(self) -> Int { @finished.size + 1 }
+fn PlainBatch.is_finished(self) -> Bool { @finished.size == @texts.size }
+fn PlainBatch.is_ready(self) -> Bool { not @is_finished() and @doubt is none }
+fn PlainBatch.job(self) -> Text { "{@name.name} {@number()} {@texts[@finished.size]}" }
+
+fn PlainBatch.status(self) -> Text {
+  done = @finished.count(outcome => outcome.starts_with("done"))
+  counts = "labels={@texts.size} done={done} kept={@finished.size - done}"
+  if @doubt is some(why) {
+    return "{@name.name} stopped {counts} label={@number()} blank={spelled(@blank)} why={why}"
+  }
+
+  "{@name.name} {if @is_finished() { "finished" } else { "queued" }} {counts}"
+}
+
+fn PlainBatch.listing(self) -> Text {
+  var text = "OK {@texts.size}"
+  for index, label in @texts {
+    standing: Text = if index < @finished.size {
+      @finished[index]
+    } else if index == @finished.size and @blank is some(blank) {
+      "{if @doubt is none { "sent" } else { "unclear" }} {blank.name}"
+    } else {
+      "waiting *"
+    }
+
+    text.add("\n{index + 1} {standing} {label}")
+  }
+
+  text
+}
+
+fn exchange(connection: Str, text: Str) -> Text {
+  write_bytes(connection, text, 1s).bytes().utf8_lossy()
+}
+
+fn expect_reply(request: Str, reply: Str) { expect exchange("ann", "{request}\n") == "{reply}\n" }
+
+fn framed(sequence: Int, message: Str) -> Text { frame.encode(Frame { sequence, message }) }
+
+fn Plain.submit(edit self, name: Name, texts: List<Text>) {
+  expected = match @batches.first_where(each => each.name == name) {
+    none => "OK accepted {texts.size}"
+    some(earlier) if earlier.texts == texts => "OK repeated {texts.size}"
+    some(_) => "ERR conflict"
+  }
+
+  expect_reply(batch(name.name, texts.map(text => text[..])), expected)
+  if expected.contains("accepted") { @batches.push(PlainBatch { name, texts }) }
+}
+
+fn Plain.report(edit self, loaded: Blank?, record: Record) {
+  at = @batches.find_where(each => each.is_ready()) else return
+  edit first = @batches[at]
+  power_loss()
+  scenarios.close("ann")
+  listen_at("printer", 9100)
+  start([])
+  expect exchange("printer", "") == framed(1, "ASK {spelled(first.blank)}")
+
+  printed: Text = match record {
+    :this_label => " {first.job()}"
+    :nothing => ""
+    :another_label => " {first.job()}".replace(" {first.name.name} ", " other ")
+  }
+
+  sent = exchange("printer", framed(1, "REPORT {spelled(loaded)} {spelled(first.blank)}{printed}"))
+  scenarios.close("printer")  // Otherwise a retry would be taken for the next run's connection.
+
+  if first.blank is none {
+    if loaded is some(blank) and not @used.has(blank) {
+      @used.push(blank)
+      first.blank = blank
+    }
+  } else if loaded == first.blank {
+    if record is not :nothing { first.doubt = "still_loaded" }
+  } else if record is :this_label {
+    first.finished.push("done {spelled(first.blank.take())}")
+  } else {
+    first.doubt = if record is :nothing { "no_record" } else { "another_label" }
+  }
+
+  if first.blank is some(blank) and first.doubt is none {
+    expect sent == framed(2, "PRINT {blank.name} {first.job()}")
+  } else {
+    expect sent == if @batches.any(each => each.is_ready()) { framed(2, "ASK *") } else { "" }
+  }
+}
+
+fn Plain.answer(edit self, name: Name, word: Word, named: Blank?) {
+  at = @batches.find_where(each => each.name == name) else return
+  var stopped = @batches[at]
+  blank = named else stopped.blank else :a
+  request = "{word.name.upper_ascii()} {name.name} {stopped.number()} {blank.name}"
+  if stopped.doubt is none or stopped.blank != blank { return expect_reply(request, "ERR stale") }
+
+  if word is :keep { stopped.finished.push("kept {blank.name}") }
+  if word is :reprint and stopped.doubt == "no_record" { @used.retain(each => each != blank) }
+  stopped.blank = none
+  stopped.doubt = none
+  expect_reply(request, "OK {stopped.status()}")
+  @batches.remove(at)
+  @batches.push(stopped)
+}
+
+fn Plain.expect_listings(self) {
+  for each in @batches {
+    expect_reply("STATUS {each.name.name}", "OK {each.status()}")
+    expect_reply("LABELS {each.name.name}", each.listing())
+  }
+
+  unfinished = @batches.filter(each => not each.is_finished()).map(each => "\n{each.status()}")
+  expect_reply("BATCHES", "OK {unfinished.size}{unfinished.join("")}")
+}
+
+test "the spooler agrees with a plain list of batches" (text: LabelText, actions: Actions) {
+  scenarios.run(main.main, settings: helpers.flags("127.0.0.1"), () => {
+    var plain = Plain {}
+    plain.submit(:p, [text, "L2"])
+    for action in actions {
+      match action {
+        :submit(name, is_long) => plain.submit(name, if is_long { [text, "L2"] } else { ["N"] })
+        :report(loaded, record) => plain.report(loaded, record)
+        :print(blank, next, record) => {
+          plain.report(blank, :nothing)
+          plain.expect_listings()
+          plain.report(next, record)
+        }
+        :answer(name, word, blank) => plain.answer(name, word, blank)
+      }
+
+      plain.expect_listings()
+    }
+  })
+}
