@@ -33,6 +33,18 @@ pub fn Machine.number_connection(edit self) -> Int {
 
 // Returns none for a frame that's a repeat, or that a later one has overtaken.
 pub fn Machine.receive(edit self, stamp: Stamp, command: Command) -> Answer? {
+  // PRINTER.md's rule 5.
+  claim (result is none)
+    == (stamp.connection < old @newest.connection
+      or (stamp.connection == old @newest.connection and stamp.sequence <= old @newest.sequence))
+  claim if result is none { identical(self, old self) } else { @newest == stamp }
+
+  // Its rule 1.
+  claim if result is some(answer) {
+    answer.has_printed == (command is :print(on, _) and (old self).loaded() == on)
+      and @blanks_used == old @blanks_used + if answer.has_printed { 1 } else { 0 }
+  }
+
   if stamp <= @newest { return none }
   @newest = stamp
   match command {
