@@ -104,6 +104,8 @@ pub fn Shop.acknowledge(edit self, crashes: Bool) {
   report = @reply else return
   spec before = @state
   heard = @state.hear(report) else return
+
+  // The texts and the blanks that were saved stay as they were, so what came out still matches.
   prove @state.is_valid() and @state.batch_at(stranger) is none
   prove every name: BatchName { @state.batch_at(name)?.size == before.batch_at(name)?.size }
   prove every name: BatchName {

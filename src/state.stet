@@ -62,15 +62,7 @@ pub fn State.labels_of(self, name: BatchName) -> List<Label> {
   rows = @labels.all().under(name).to_list()
   spec keys = rows.map(row => row.0)
   spec size = @batch_at(name)?.size else 0
-  prove every row in rows { @labels.row(row.0) == row.1 }
   prove every key in keys { key.0 == name and @label_at(name, key.1) is not none }
-  prove every i in 0..rows.size {
-    every j in i + 1..rows.size { rows[i].0 < rows[j].0 }
-  }
-
-  prove every i in 0..keys.size {
-    every j in i + 1..keys.size { keys[i].1 < keys[j].1 }
-  }
 
   prove every number: LabelNumber {
     if @label_at(name, number) is not none { keys.has((name, number)) }

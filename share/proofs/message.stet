@@ -25,18 +25,7 @@ pub proof fn command_is_read(command: Command, text: Str) {
 
   claim decode_command(text) == command
 
-  match command {
-    :ask(about) => {
-      blank_is_one_field(about)
-      cut_join("ASK", ' ', blank_text(about))
-    }
-    :print(on, job) => {
-      blank_is_one_field(on)
-      cut_join("PRINT", ' ', joined(on, job_text(job)))
-      cut_join(on, ' ', job_text(job))
-      job_is_read(job)
-    }
-  }
+  if command is :print(_, job) { job_is_read(job) }
 }
 
 proof fn blank_is_one_field(blank: BlankId?) {
@@ -48,11 +37,4 @@ proof fn job_is_read(job: Job) {
   claim every text: Str {
     if text == job_text(job) { decode_job(text) == job }
   }
-
-  prove not job.batch.bytes.has(' ')
-  prove not decimal(job.number).has(' ')
-
-  cut_join(job.batch, ' ', joined(decimal(job.number), job.text))
-  cut_join(decimal(job.number), ' ', job.text)
-  decimal_back(job.number)
 }

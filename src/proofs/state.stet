@@ -17,12 +17,5 @@ proof fn keys_count_up(keys: [(BatchName, LabelNumber)], name: BatchName, size: 
 
   claim keys.size == size and every i, key in keys { key.1 == i + 1 }
 
-  if size > 0 {
-    last: LabelNumber = size
-    prove keys.has((name, last))
-    prove keys[keys.size - 1].1 == size
-    keys_count_up(keys[..keys.size - 1], name, size - 1)
-  } else {
-    prove if keys.size > 0 { 1 <= keys[0].1 <= size }
-  }
+  if size > 0 { keys_count_up(keys[..keys.size - 1], name, size - 1) }
 }
