@@ -173,7 +173,10 @@ pub fn State.resolve(
   if verdict is :keep { @finish_label(name, number, :kept(blank)) }
 
   // Neither the printer nor the technician found anything on it, so its roll may be put back.
-  if verdict is :reprint and before.stage is :stopped(_, :no_record) { @blanks.remove(blank) }
+  is_untouched = verdict is :reprint and before.stage is :stopped(_, :no_record)
+
+  // A stop that's older than the table of blanks doesn't own its blank, and another label may.
+  if is_untouched and @blanks.get(blank) == Owner { batch: name, number } { @blanks.remove(blank) }
   @batches.put(name, Entry { turn: @next_turn(), batch })
   @note_cause(name, :verdict(number, blank, verdict))
   batch

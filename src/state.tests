@@ -133,3 +133,18 @@ test "only so many batches can be unfinished, but a repeat is still recognized" 
   print_next(edit state, "A")
   expect state.submit("one-more", ["N"]) == :accepted
 }
+
+test "a stop from before blanks were recorded can be answered after another label takes its blank" {
+  var before = State {}
+  _ = before.submit("p1", ["L1"])
+  _ = before.submit("p2", ["N"])
+  _ = before.hear(offer)
+  _ = before.hear(no_record)
+  before.blanks.remove("B")
+  print_next(edit before, "B")
+
+  var after = copy before, tx = saved_state.fake_tx("", Moment.epoch())
+  _ = after.resolve("p1", 1, "B", :reprint)
+  saved_state.run_rules(before, after, edit tx)
+  expect tx.broken_rule is none and after.blanks.has("B")
+}
