@@ -28,8 +28,8 @@
   stop joins the end of the line.
 - A batch's name is taken for good, and its labels can always be listed. Nothing is ever removed.
 - Two labels may have the same text, and both are printed. Spaces in a text are kept as they are.
-- A printer that's unreachable, out of blanks or refusing doesn't stop a batch, since nothing is
-  unclear. Printing goes on by itself once it's mended.
+- A printer that's unreachable, out of blanks, offering a used one or refusing doesn't stop a batch,
+  since nothing is unclear. But every batch waits. Printing goes on by itself once it's mended.
 - A blank counts as used from when a label is first sent for it. Only a REPRINT after `no_record`
   frees it, since then neither the printer nor the technician found anything on it. Blanks that
   were used before the spooler began to keep this record aren't in it.

@@ -83,27 +83,67 @@ After `ERR storage` or no reply, send the same request again. A KEEP or REPRINT 
 taken effect then gets `ERR stale`.
 
 ## What's proved
-- A batch counts a label as done exactly when the printer reports that label on the blank that it
-  was sent for, and no longer has that blank loaded. A technician's word never does.
-- Unless a technician asks for a reprint, a batch only has a label sent again for the same blank,
-  when the printer says that it's unprinted and still loaded. Any other report on that blank stops
-  the batch. Nothing that the printer says moves it then, and a technician's answer has to name
-  that label and blank.
-- With those rules, no label comes out twice, none is skipped, and each that's finished is on the
-  blank that's reported for it. That holds however frames are lost, repeated or delayed, and through
-  crashes, jams, changed rolls and lost records. It's proved of the real rules inside
-  [a model](src/model.stet) of the spooler's loop, a printer that follows PRINTER.md, and a
-  technician who's right about what came out. That the programs match the model is only tested.
-- The spooler only sends a label after the store has confirmed the change that named it and its
-  blank. That this change records the blank is only tested.
-- An exchange with the printer sends at most one frame, and only returns the reply with that frame's
-  number.
+The proofs trust the toolchain's store to keep what it confirms, and most of them are about calls
+that return. Those about all of the saved data follow it from an empty folder. So if the data is
+older than the record of used blanks, a blank from before then can still be used again.
+
+**The saved data,** whatever the printer and the technicians say ([state.stet](src/state.stet)):
+- A batch is saved whole, with its texts in order, and is only reported as accepted once the store
+  has confirmed that. No label is ever removed or reworded.
+- Sending a batch again changes nothing. It's `repeated` exactly when the texts are the same.
+- A batch's labels are sent in order, with their saved texts, and only after the store has confirmed
+  the change that saved the label's blank.
+- A label is saved as done exactly when the printer reports that label on the blank that it was sent
+  for, and no longer has that blank loaded. A technician's word never makes it done.
+- Unless a technician asks for a reprint, a label is only sent again for the same blank, when the
+  printer says that it's unprinted and still loaded. Any other report on that blank stops the batch.
+  Only a KEEP or REPRINT that names that label and blank moves it then, and such an answer is taken.
+- No two labels are sent for or reported on the same blank, in one batch or in several, unless a
+  REPRINT after `no_record` has freed it. A waiting label whose turn has come takes any unused
+  blank.
+- `LABELS` shows each label as it's saved, so a `done` and its blank are what the printer vouched
+  for.
+- The data only changes by a batch or an answer that was read from a technician, or by the printer's
+  latest report.
+
+**The link** ([link.stet](src/link.stet), [frame.stet](share/frame.stet)):
+- An exchange sends at most one frame, which has its command and the next number. No frame follows
+  an unacknowledged one on the same connection.
+- A frame whose checksum is wrong is refused, and so is a line with any one byte changed. Worse
+  damage can get past a CRC-32, about one time in four billion.
+- An exchange only returns the report in a frame that has the right checksum and its own number. A
+  command or a report that's spelled as in PRINTER.md is read exactly as it was written.
+- The simulated printer's machine ignores just the frames that are repeated or overtaken, and only
+  prints on the blank that's named and loaded.
+
+**What comes out.** Across any number of batches, no accepted batch is lost, no label comes out
+twice or is skipped, and each that's finished is on the blank that's reported for it. That holds
+however frames are lost, repeated or delayed, and through crashes, repeated batches, jams, changed
+rolls and lost records. It's proved of the real state and its changes, inside [a
+model](src/model.stet) of the spooler's loop, a printer, and a technician who's right about what
+came out. That the programs match the model is only tested.
+
+The model's printer follows PRINTER.md, but it may keep a printed blank loaded or offer it again.
+Even then, no label is printed over with another. The proof stops at these printers:
+- One that has a printed blank loaded and has also lost its record of it. That looks just like a
+  lost PRINT, so the same label is sent for that blank again.
+- One that gives two blanks the same identifier, reports a label that didn't come out, or acts on an
+  overtaken frame. The saved data still keeps its rules, but may not match what came out.
 
 ## What's checked or tested
-Every change to the saved data is checked at run time: no label is reworded or removed, a finished
-one never changes, and a batch only moves past one label, which has to be finished.
+Every change is also checked at run time against [the store's rules](src/safeguards.stet), and it's
+proved that the program's own changes keep them. They refuse one that marks a label done without a
+report that vouches for it, frees a stopped batch without a verdict, skips, rewords or reopens a
+label, miscounts, or takes a used blank. They go by the report or verdict that the change names.
 
-The rest is only tested. That includes catching damaged frames, both protocols' parsers, the order
-of batches, the timeouts, repeated batches, and that progress is saved and survives a crash. The
-tests run both programs together through each of the printer's faults, crashes, power failures and
-bad disks, and run the built programs on the largest batch.
+The rest is only tested:
+- reading the technicians' requests, and the wording of the other replies, including which `ERR` or
+  `why` is given
+- refusing a malformed message whose checksum is right, and lines that are cut short or joined
+- that the batches' turns follow the order of arrival, and the limit on unfinished ones
+- the timeouts and retries, and that printing ever finishes
+- that the data survives a crash
+
+The tests compare the spooler with a plain list of batches under any reports and answers. They run
+both programs together through each of the printer's faults, crashes, power failures and bad disks,
+and run the built programs on the largest batch.
