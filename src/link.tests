@@ -259,3 +259,31 @@ test "a blank that's put back is only used once the technician has found no labe
     expect answer(framed(4, "REPORT A *")) == framed(5, next)
   })
 }
+
+test "a blank that was spoiled isn't used again after a REPRINT" {
+  with_batch(() => {
+    expect send("bo", batch("p2", ["N"])) == "OK accepted 1"
+    start_first_label()
+    expect answer(framed(2, "REPORT B A")) == framed(3, "ASK *")
+    expect send("ann", "REPRINT p1 1 A").starts_with("OK")
+    expect answer(framed(3, "REPORT A *")) == framed(4, "ASK *")
+  })
+}
+
+test "a REPRINT that's repeated doesn't double a label whose roll was put back" {
+  with_batch(() => {
+    start_first_label()
+    expect answer(framed(2, "REPORT * A")) == ""
+    expect send("ann", "REPRINT p1 1 A").starts_with("OK")
+
+    // A is untouched, so the printer may offer it. It prints what it's sent, and loses its record.
+    expect reconnection() == framed(1, "ASK *")
+    _ = answer(framed(1, "REPORT A *"))
+    _ = answer(framed(2, "REPORT B A"))
+    _ = answer(framed(3, "REPORT C B"))
+    expect send("ann", "STATUS p1").contains(" stopped ")
+
+    // Nobody has looked for the label since it was sent again.
+    expect send("ann", "REPRINT p1 1 A") == "ERR stale"
+  })
+}
