@@ -14,9 +14,13 @@ import ./state { Owner, State }
 // Someone else's labels, which never pass through the spooler, have this name.
 const stranger: BatchName = "stranger"
 
+// What a technician found when they looked for a stopped label.
+data Answer { label: Owner, blank: BlankId, verdict: Verdict }
+
 pub type Shop {
   state: State = State(),
   accepted: Map<BatchName, List<LabelText>> = Map(),  // What technicians were told is saved.
+  answers: List<Answer> = [],                         // All that they have ever sent.
   frames: List<Command> = [],                         // All that the spooler has ever sent.
   frames_passed: Size = 0,                            // The printer ignores those before this.
   reply: Report? = none,                              // Its reply to the latest that it acted on.
@@ -79,6 +83,19 @@ pub type Shop {
   claim if @reply is some(report) and report.printed is none and report.about is some(blank) {
     @has_forgotten or not is_inked(@ink, blank)
   }
+
+  // An answer stays true however late it is, since nothing more is sent for the blank that it
+  // names.
+  claim every answer in @answers {
+    answer.label.batch != stranger
+      and @state.owner_of(answer.blank) == answer.label
+      and @state.stage_of(answer.label.batch) != :sent(answer.blank)
+      and (answer.verdict is :keep) == is_on(@ink, answer.label, answer.blank)
+  }
+
+fn is_on(ink: Map<BlankId, Job>, label: Owner, blank: BlankId) -> Bool {
+  ink.get(blank) is some(job) and job.batch == label.batch and job.number == label.number
+}
 
 spec fn is_inked(ink: Map<BlankId, Job>, blank: BlankId) -> Bool {
   ink.get(blank) is some(job) and job.batch != stranger
@@ -183,9 +200,18 @@ pub fn Shop.submit(edit self, name: BatchName, texts: List<LabelText>) {
   @accepted[name] = texts
 }
 
-// They look for a label on a blank, and say what they found. That may be late, or not asked for.
-pub fn Shop.inspect(edit self, name: BatchName, number: LabelNumber, blank: BlankId) {
-  is_there = @ink.get(blank) is some(job) and job.batch == name and job.number == number
-  verdict: Verdict = if is_there { :keep } else { :reprint }
-  _ = @state.resolve(name, number, blank, verdict) catch _ { return }
+// They look for a stopped batch's label, and send what they found.
+pub fn Shop.inspect(edit self, name: BatchName) {
+  batch = @state.batch(name) catch _ { return }
+  :stopped(blank, _) = batch.stage else return
+  number = batch.current() else return
+  label = Owner { batch: name, number }
+  verdict: Verdict = if is_on(@ink, label, blank) { :keep } else { :reprint }
+  @answers.push(Answer { label, blank, verdict })
+}
+
+// Any answer that was ever sent arrives, for the first time or again.
+pub fn Shop.deliver_answer(edit self, index: Size) {
+  Answer { label, blank, verdict } = @answers.get(index) else return
+  _ = @state.resolve(label.batch, label.number, blank, verdict) catch _ { return }
 }

@@ -26,7 +26,8 @@ fn shop_with_frame_on_its_way() -> Shop {
 test "a batch is printed to its end, past a lost record" {
   var shop = shop_with_frame_on_its_way()
   shop.round_trip("B", remembers: false)
-  shop.inspect("p1", 1, "A")
+  shop.inspect("p1")
+  shop.deliver_answer(0)
   shop.ask_and_hear(none)
   shop.round_trip("C")
   expect shop.listing("p1") == "2\n1 kept A L1\n2 done B L2"
@@ -37,12 +38,30 @@ test "a frame that arrives after a reprint does nothing, even if its blank is pu
   var shop = shop_with_frame_on_its_way()
   shop.load("B")
   shop.ask_and_hear("A")
-  shop.inspect("p1", 1, "A")
+  shop.inspect("p1")
+  shop.deliver_answer(0)
   shop.ask_and_hear(none)
   shop.round_trip("A")
 
   shop.deliver(1, none, remembers: true)
   expect shop.ink.keys() == ["B"] and shop.listing("p1") == "2\n1 done B L1\n2 waiting * L2"
+}
+
+test "an answer that arrives again isn't taken for one on a later stop" {
+  var shop = shop_with_frame_on_its_way()
+  shop.load(none)
+  shop.ask_and_hear("A")
+  shop.inspect("p1")
+  shop.deliver_answer(0)
+
+  for blank in ["A", "B"] {
+    shop.load(blank)
+    shop.ask_and_hear(none)
+  }
+
+  shop.round_trip("C", remembers: false)
+  shop.deliver_answer(0)
+  expect shop.listing("p1") == "2\n1 unclear B L1\n2 waiting * L2"
 }
 
 test "a second batch passes one whose blank is still loaded, once there's another blank" {

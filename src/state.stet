@@ -165,6 +165,7 @@ pub fn State.resolve(
     identical(@labels, old @labels)
   }
 
+  claim @keeps_blanks_of(old self)
   claim if (old self).is_valid() { @is_valid() }
 
   before = @batch(name)
@@ -270,6 +271,7 @@ pub fn State.hear(edit self, report: Report) -> Heard? {
     }
   }
 
+  claim @keeps_blanks_of(old self)
   claim if (old self).is_valid() { @is_valid() }
 
   Named { name, batch: before } = try @first_in_line()
@@ -301,6 +303,13 @@ pub spec fn State.stage_of(self, name: BatchName) -> Stage? { @batch_at(name)?.s
 
 pub spec fn State.label_at(self, name: BatchName, number: LabelNumber) -> Label? {
   @labels.row((name, number))
+}
+
+// Whether each blank that had been used still belongs to the same label.
+spec fn State.keeps_blanks_of(self, earlier: State) -> Bool {
+  every blank: BlankId {
+    if earlier.owner_of(blank) is some(owner) { @owner_of(blank) == owner }
+  }
 }
 
 // Whether the batch has labels left, and isn't stopped.
