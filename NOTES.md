@@ -30,7 +30,7 @@
 - Two labels may have the same text, and both are printed. Spaces in a text are kept as they are.
 - A printer that's unreachable, out of blanks, offering a used one or refusing doesn't stop a batch,
   since nothing is unclear. But every batch waits. Printing goes on by itself once it's mended.
-- A blank counts as used from when a label is first sent for it. Only a REPRINT after `no_record`
-  frees it, since then neither the printer nor the technician found anything on it. Blanks that
-  were used before the spooler began to keep this record aren't in it.
+- A blank counts as used from when a label is first sent for it, and for good. So if a roll is put
+  back with the blank that a batch stopped on, that one has to be taken out, even if it's untouched.
+  Blanks that were used before the spooler began to keep this record aren't in it.
 - A technician's connection is closed after ten minutes of silence.

@@ -98,9 +98,8 @@ older than the record of used blanks, a blank from before then can still be used
 - Unless a technician asks for a reprint, a label is only sent again for the same blank, when the
   printer says that it's unprinted and still loaded. Any other report on that blank stops the batch.
   Only a KEEP or REPRINT that names that label and blank moves it then, and such an answer is taken.
-- No two labels are sent for or reported on the same blank, in one batch or in several, unless a
-  REPRINT after `no_record` has freed it. A waiting label whose turn has come takes any unused
-  blank.
+- No two labels are sent for or reported on the same blank, in one batch or in several, and a
+  reprint goes on a new one. A waiting label whose turn has come takes any unused blank.
 - `LABELS` shows each label as it's saved, so a `done` and its blank are what the printer vouched
   for.
 - The data only changes by a batch or an answer that was read from a technician, or by the printer's
@@ -118,9 +117,9 @@ older than the record of used blanks, a blank from before then can still be used
 
 **What comes out.** Across any number of batches, no accepted batch is lost, no label comes out
 twice or is skipped, and each that's finished is on the blank that's reported for it. That holds
-however frames are lost, repeated or delayed, and through crashes, repeated batches, jams, changed
-rolls and lost records. It's proved of the real state and its changes, inside [a
-model](src/model.stet) of the spooler's loop, a printer, and a technician who's right about what
+however frames and technicians' answers are lost, repeated or delayed, and through crashes, repeated
+batches, jams, changed rolls and lost records. It's proved of the real state and its changes, inside
+[a model](src/model.stet) of the spooler's loop, a printer, and a technician who's right about what
 came out. That the programs match the model is only tested.
 
 The model's printer follows PRINTER.md, but it may keep a printed blank loaded or offer it again.
@@ -134,7 +133,8 @@ Even then, no label is printed over with another. The proof stops at these print
 Every change is also checked at run time against [the store's rules](src/safeguards.stet), and it's
 proved that the program's own changes keep them. They refuse one that marks a label done without a
 report that vouches for it, frees a stopped batch without a verdict, skips, rewords or reopens a
-label, miscounts, or takes a used blank. They go by the report or verdict that the change names.
+label, miscounts, or takes or frees a used blank. They go by the report or verdict that the change
+names.
 
 The rest is only tested:
 - reading the technicians' requests, and the wording of the other replies, including which `ERR` or

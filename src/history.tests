@@ -133,7 +133,6 @@ fn Plain.answer(edit self, name: Name, word: Word, named: Blank?) {
   if stopped.doubt is none or stopped.blank != blank { return expect_reply(request, "ERR stale") }
 
   if word is :keep { stopped.finished.push("kept {blank.name}") }
-  if word is :reprint and stopped.doubt == "no_record" { @used.retain(each => each != blank) }
   stopped.blank = none
   stopped.doubt = none
   expect_reply(request, "OK {stopped.status()}")

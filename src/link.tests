@@ -247,16 +247,16 @@ test "a blank whose label is done isn't used again, even after a power failure" 
   })
 }
 
-test "a blank that's put back is only used once the technician has found no label on it" {
+test "a blank that's put back isn't used again, whatever the technician found" {
   with_batch(() => {
     expect send("bo", batch("p2", ["N"])) == "OK accepted 1"
     start_first_label()
     expect answer(framed(2, "REPORT B A")) == framed(3, "ASK *")
     expect answer(framed(3, "REPORT A *")) == framed(4, "ASK *")
 
-    (verdict, next) = each(("KEEP", "ASK *"), ("REPRINT", "PRINT A p2 1 N"))
-    expect send("ann", "{verdict} p1 1 A").starts_with("OK")
-    expect answer(framed(4, "REPORT A *")) == framed(5, next)
+    expect send("ann", "{each("KEEP", "REPRINT")} p1 1 A").starts_with("OK")
+    expect answer(framed(4, "REPORT A *")) == framed(5, "ASK *")
+    expect answer(framed(5, "REPORT B *")) == framed(6, "PRINT B p2 1 N")
   })
 }
 

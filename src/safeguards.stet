@@ -61,15 +61,8 @@ pub State is saved_state.Stored {
       blanks_are_fresh,
     )
 
-    blanks_are_remembered = after.blanks.all_changes(before.blanks, (blank, was, now) => {
-      owner = was else return true
-      now is none
-        and before.batches.get(owner.batch)?.batch.stage == :stopped(blank, :no_record)
-        and after.batches.get(owner.batch)?.batch.stage == :waiting
-        and after.causes.get(owner.batch) == :verdict(owner.number, blank, :reprint)
-    })
-
-    tx.guard_rule("a blank is only freed if nothing was found on it", blanks_are_remembered)
+    blanks_are_remembered = after.blanks.all_old_rows(before.blanks, _ => false)
+    tx.guard_rule("a blank that's used stays with its label", blanks_are_remembered)
 
     // No change that the program can make breaks one of those, so they never hold up printing.
     if not tx.skips_proof {

@@ -36,7 +36,8 @@ pub type State {
   batches: store.Table<BatchName, Entry, store.InMemory, EntryIndexes> = store.Table(),
   // Nothing is ever removed, so the labels are kept on disk.
   labels: store.Table<(BatchName, LabelNumber), Label, store.OnDisk> = store.Table(),
-  // Each blank that a label may be on. A faulty printer can offer one of these again.
+  // Each blank that a label has been sent for. It's used for good, so a label never stops twice on
+  // the same one, and a verdict names just one stop.
   blanks: store.Table<BlankId, Owner, store.OnDisk> = store.Table(),
   turns_given: Int = 0,
   // Why the latest batch to move did so. It's only here so that the rules can see it.
@@ -168,16 +169,9 @@ pub fn State.resolve(
   claim @keeps_blanks_of(old self)
   claim if (old self).is_valid() { @is_valid() }
 
-  before = @batch(name)
-  var batch = before
+  var batch = @batch(name)
   if not batch.resolve(number, blank, verdict) { fail Rejection.stale }
   if verdict is :keep { @finish_label(name, number, :kept(blank)) }
-
-  // Neither the printer nor the technician found anything on it, so its roll may be put back.
-  is_untouched = verdict is :reprint and before.stage is :stopped(_, :no_record)
-
-  // A stop that's older than the table of blanks doesn't own its blank, and another label may.
-  if is_untouched and @blanks.get(blank) == Owner { batch: name, number } { @blanks.remove(blank) }
   @batches.put(name, Entry { turn: @next_turn(), batch })
   @note_cause(name, :verdict(number, blank, verdict))
   batch

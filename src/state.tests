@@ -111,9 +111,10 @@ test "a used blank can't be taken again or forgotten" {
     state.note_cause("p1", :report(report))
   }) == not_fresh
 
-  freed = "a blank is only freed if nothing was found on it"
+  freed = "a blank that's used stays with its label"
   expect rule_broken([], state => state.blanks.remove("A")) == freed
-  expect rule_broken([offer, still_loaded], state => {
+  expect rule_broken([], state => state.blanks.put("A", Owner { batch: "p1", number: 2 })) == freed
+  expect rule_broken([offer, each(no_record, still_loaded)], state => {
     _ = state.resolve("p1", 2, "B", :reprint)
     state.blanks.remove("B")
   }) == freed
