@@ -149,3 +149,27 @@ test "a stop from before blanks were recorded can be answered after another labe
   saved_state.run_rules(before, after, edit tx)
   expect tx.broken_rule is none and after.blanks.has("B")
 }
+
+// ## Data from before blanks were recorded
+
+fn step_for_offer(edit state: State, blank: BlankId) -> Step? {
+  state.hear(Report { ..offer, loaded: blank })?.step
+}
+
+test "a blank that an older version printed on isn't used again" {
+  var state = State {}
+  _ = state.submit("p1", ["L1", "L2"])
+  print_next(edit state, "A")
+  state.blanks.remove("A")
+  expect step_for_offer(edit state, "A") == :used_blank
+}
+
+test "nor is one that it stopped on, even after a REPRINT" {
+  var state = State {}
+  _ = state.submit("p1", ["L1"])
+  _ = state.hear(offer)
+  _ = state.hear(no_record)
+  state.blanks.remove("B")
+  _ = state.resolve("p1", 1, "B", :reprint)
+  expect step_for_offer(edit state, "B") == :used_blank
+}
