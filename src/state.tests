@@ -1,3 +1,5 @@
+import ./replies
+
 // Prints the first label in line on this blank.
 fn print_next(edit state: State, blank: BlankId) {
   heard = state.hear(Report { loaded: blank, about: none, printed: none }) else panic("no batch")
@@ -172,4 +174,52 @@ test "nor is one that it stopped on, even after a REPRINT" {
   state.blanks.remove("B")
   _ = state.resolve("p1", 1, "B", :reprint)
   expect step_for_offer(edit state, "B") == :used_blank
+}
+
+type Blank = a | b | c | d
+type Name = p | q
+type Event = offer(Blank) | finish | stop | answer(Name, Verdict)
+
+// Returns what came of it, if it's a report.
+fn State.undergo(edit self, event: Event) -> Step? {
+  if event is :answer(name, verdict) {
+    batch = @batch(name.name) catch _ { panic("both batches are there") }
+    _ = @resolve(name.name, try batch.current(), try batch.blank(), verdict) catch _ { return none }
+    return none
+  }
+
+  Named { name, batch } = try @first_in_line()
+  job = Job { batch: name, number: try batch.current(), text: "N" }
+  @hear(match event {
+    :offer(blank) => Report { loaded: blank.name, about: none, printed: none }
+    :finish => Report { loaded: none, about: batch.blank(), printed: job }
+    else => Report { loaded: none, about: batch.blank(), printed: none }
+  })?.step
+}
+
+test "a blank is taken exactly if it's new, whichever version saved the data" (
+  earlier: List<Event>,
+  later: List<Event>,
+) {
+  var state = State {}
+  for name in Name.all { _ = state.submit(name.name, ["N", "N", "N"]) }
+  for event in earlier { _ = state.undergo(event) }
+  for blank in Blank.all { state.blanks.remove(blank.name) }
+
+  // Older data only knows the blanks that LABELS shows.
+  shown = replies.labels(state, "p") + "\n" + replies.labels(state, "q")
+  var used = Blank.all.filter(blank => shown.words().has(blank.name))
+  for event in later {
+    is_waiting = state.first_in_line()?.batch.stage == :waiting
+    before = copy state
+    step = state.undergo(event)
+    if is_waiting and event is :offer(blank) {
+      expect step == if used.has(blank) { Step.used_blank } else { :print(blank.name) }
+      used.push(blank)
+    }
+
+    var tx = saved_state.fake_tx("", Moment.epoch())
+    saved_state.run_rules(before, state, edit tx)
+    expect tx.broken_rule is none
+  }
 }
