@@ -32,5 +32,5 @@
   since nothing is unclear. But every batch waits. Printing goes on by itself once it's mended.
 - A blank counts as used from when a label is first sent for it, and for good. So if a roll is put
   back with the blank that a batch stopped on, that one has to be taken out, even if it's untouched.
-  Blanks that were used before the spooler began to keep this record aren't in it.
+  Earlier versions kept no trace of some blanks that got a REPRINT, so those count as unused.
 - A technician's connection is closed after ten minutes of silence.

@@ -84,8 +84,8 @@ taken effect then gets `ERR stale`.
 
 ## What's proved
 The proofs trust the toolchain's store to keep what it confirms, and most of them are about calls
-that return. Those about all of the saved data follow it from an empty folder. So if the data is
-older than the record of used blanks, a blank from before then can still be used again.
+that return. Those about all of the saved data follow it from an empty folder, so it's only tested
+that the blanks in an earlier version's data aren't used again.
 
 **The saved data,** whatever the printer and the technicians say ([state.stet](src/state.stet)):
 - A batch is saved whole, with its texts in order, and is only reported as accepted once the store

@@ -15,6 +15,20 @@ const max_unfinished_batches = 10_000
 pub type Outcome = done(BlankId) | kept(BlankId)
 
 pub data Label { text: LabelText, outcome: Outcome? = none }
+data LabelIndexes { blank: store.Index<BlankId> }
+
+LabelIndexes is store.Indexes<(BatchName, LabelNumber), Label> {
+  fn add_keys(edit self, _key: (BatchName, LabelNumber), label: Label) {
+    if label.blank() is some(blank) { @blank.add(blank) }
+  }
+}
+
+// The blank that it was finished on.
+fn Label.blank(self) -> BlankId? {
+  match try @outcome {
+    :done(blank) | :kept(blank) => blank
+  }
+}
 
 // The label that a blank was used for.
 pub data Owner { batch: BatchName, number: LabelNumber }
@@ -23,19 +37,25 @@ type Cause = report(Report) | verdict(number: LabelNumber, blank: BlankId, verdi
 
 // The batches that are ready are printed in the order of their turns.
 pub data Entry { turn: Int, batch: Batch }
-data EntryIndexes { line: store.Index<Int>, unfinished: store.Index<Int> }
+
+data EntryIndexes {
+  line: store.Index<Int>,
+  unfinished: store.Index<Int>,
+  blank: store.Index<BlankId>,
+}
 
 EntryIndexes is store.Indexes<BatchName, Entry> {
   fn add_keys(edit self, _name: BatchName, entry: Entry) {
     if entry.batch.is_ready() { @line.add_unique(entry.turn) }
     if entry.batch.current() is not none { @unfinished.add_unique(entry.turn) }
+    if entry.batch.blank() is some(blank) { @blank.add(blank) }
   }
 }
 
 pub type State {
   batches: store.Table<BatchName, Entry, store.InMemory, EntryIndexes> = store.Table(),
   // Nothing is ever removed, so the labels are kept on disk.
-  labels: store.Table<(BatchName, LabelNumber), Label, store.OnDisk> = store.Table(),
+  labels: store.Table<(BatchName, LabelNumber), Label, store.OnDisk, LabelIndexes> = store.Table(),
   // Each blank that a label has been sent for. It's used for good, so a label never stops twice on
   // the same one, and a verdict names just one stop.
   blanks: store.Table<BlankId, Owner, store.OnDisk> = store.Table(),
@@ -172,6 +192,9 @@ pub fn State.resolve(
   var batch = @batch(name)
   if not batch.resolve(number, blank, verdict) { fail Rejection.stale }
   if verdict is :keep { @finish_label(name, number, :kept(blank)) }
+
+  // If the stop is older than the table of blanks, only the batch has remembered this one.
+  if not @blanks.has(blank) { @blanks.insert(blank, Owner { batch: name, number }) }
   @batches.put(name, Entry { turn: @next_turn(), batch })
   @note_cause(name, :verdict(number, blank, verdict))
   batch
@@ -229,20 +252,14 @@ pub fn State.hear(edit self, report: Report) -> Heard? {
 
   // **The blank is saved before the label is sent.** It's either unused, or the one that this label
   // was sent for, which the printer says is unprinted.
-  claim if result is some(Heard { job, step }) {
-    every blank: BlankId {
-      (step == :print(blank))
-        == (report.loaded == blank and match (old self).stage_of(job.batch) {
-          some(:waiting) => (old @blanks).row(blank) is none
-          some(:sent(sent_for)) =>
-            sent_for == blank and report.about == blank and report.printed is none
-          else => false
-        })
-    }
+  claim if result is some(Heard { job, step: :print(blank) }) {
+    (old self).may_print(job.batch, blank, report) and @stage_of(job.batch) == :sent(blank)
   }
 
-  claim if result is some(Heard { job, step: :print(blank) }) {
-    @stage_of(job.batch) == :sent(blank)
+  claim if result is some(Heard { job, step }) and (old self).is_valid() {
+    every blank: BlankId {
+      if (old self).may_print(job.batch, blank, report) { step == :print(blank) }
+    }
   }
 
   // **Done takes evidence.** The label is saved as done on a blank exactly when it was sent for
@@ -276,7 +293,7 @@ pub fn State.hear(edit self, report: Report) -> Heard? {
   var batch = before
   step = batch.hear(job, report)
   if before.stage is :waiting and step is :print(blank) {
-    if @blanks.has(blank) { return Heard { job, step: :used_blank } }
+    if @is_used(blank) { return Heard { job, step: :used_blank } }
     @blanks.insert(blank, Owner { batch: name, number })
   }
 
@@ -289,6 +306,18 @@ pub fn State.hear(edit self, report: Report) -> Heard? {
   Heard { job, step }
 }
 
+// Data that's older than the table of blanks has its own only in its labels and batches.
+fn State.is_used(self, blank: BlankId) -> Bool {
+  claim if @owner_of(blank) is not none { result } else if @is_valid() { not result }
+
+  @blanks.has(blank)
+    or @batches
+      .all_with_key(it => it.blank, blank)
+      .to_list()
+      .any(row => row.1.batch.blank() == blank)
+    or @labels.all_with_key(it => it.blank, blank).to_list().any(row => row.1.blank() == blank)
+}
+
 // ## Terms for the claims
 
 pub spec fn State.batch_at(self, name: BatchName) -> Batch? { @batches.row(name)?.batch }
@@ -297,6 +326,15 @@ pub spec fn State.stage_of(self, name: BatchName) -> Stage? { @batch_at(name)?.s
 
 pub spec fn State.label_at(self, name: BatchName, number: LabelNumber) -> Label? {
   @labels.row((name, number))
+}
+
+// Whether the report lets the batch's current label be sent for this blank.
+spec fn State.may_print(self, name: BatchName, blank: BlankId, report: Report) -> Bool {
+  report.loaded == blank and match @stage_of(name) {
+    some(:waiting) => @owner_of(blank) is none
+    some(:sent(sent_for)) => sent_for == blank and report.about == blank and report.printed is none
+    else => false
+  }
 }
 
 // Whether each blank that had been used still belongs to the same label.

@@ -144,7 +144,12 @@ test "a stop from before blanks were recorded can be answered after another labe
   _ = before.hear(offer)
   _ = before.hear(no_record)
   before.blanks.remove("B")
+
+  // An earlier version didn't see the stop when it chose a blank.
+  stopped = before.batches.get("p1") else panic("it was accepted")
+  before.batches.remove("p1")
   print_next(edit before, "B")
+  before.batches.put("p1", stopped)
 
   var after = copy before, tx = saved_state.fake_tx("", Moment.epoch())
   _ = after.resolve("p1", 1, "B", :reprint)
