@@ -27,6 +27,13 @@ pub fn run(printer: settings.Peer, timeout: Duration) {
     }
   }
 
+  // Each PRINT needs a report of its own, so none is sent again without asking the printer.
+  claim before Link.exchange(_, command) {
+    if command is :print(_, _) {
+      last Link.exchange returned latest and last save_report(saved) returned _ and saved == latest
+    }
+  }
+
   // The only reports that are acted on are the printer's latest.
   claim before save_report(report) { last Link.exchange returned latest and latest == report }
 
