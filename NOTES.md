@@ -13,6 +13,21 @@
 - **What if the printer offers a blank that was already used?** SPEC.md says that identifiers are
   unique, so the printer is at fault, and printing there could spoil a finished label. Nothing is
   unclear about the label that's waiting, so its batch doesn't stop. It waits for another blank.
+- **Is it all right to throw away an untouched blank after a stop?** If its roll is put back, every
+  batch waits until that blank is taken out. Using it would need a number on each stop, for KEEP and
+  REPRINT to name, and a way to say whether a label was missing or spoiled.
+- **Can the real printer keep a printed blank loaded, and also lose its record of it?** That looks
+  just like a lost PRINT, so the same label is printed on it again. The alternative is to stop the
+  batch after every lost PRINT, which SPEC.md doesn't want.
+- **Should a report that can't be read stop the batch?** One with the right checksum and a malformed
+  message, such as another system's job name, counts as damaged. So every batch waits, under
+  `no_answer`, and no technician can answer for it. One about the wrong blank does the same, under
+  `refusing`. Stopping the batch would let the others go on, but would stop each in turn if the
+  printer garbles all of its reports.
+- **What should happen after the data is restored from a backup?** Every label that came out since
+  the backup is printed again, with no warning, as it is if the store's journal has been cut short.
+  The printer can't be asked for a label by its name, so the spooler can't tell. It could instead
+  hold the queue for a technician, if it were told of the restore.
 
 ## Rules that must always hold
 1. No label comes out twice, unless a technician asks for it again.

@@ -14,7 +14,8 @@ reply has the number of the frame that it answers. Both sides drop a damaged fra
 
 ## Messages
 Fields are separated by single spaces. A blank's identifier has 1 to 64 letters, digits, `-`, `_` or
-`.`, and `*` stands for no blank.
+`.`, and `*` stands for no blank. A batch's name, a label's number and its text have the limits in
+README.md, and a frame whose message breaks them is dropped like a damaged one.
 
 | From | Message | Meaning |
 |-|-|-|

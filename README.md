@@ -12,6 +12,8 @@ sends it. If the acknowledgment is lost, or anything crashes, it asks the printe
 | unprinted, and still loaded next | sends the label again, for the same blank |
 | anything else | stops the batch for the technician |
 
+A report that can't be read, or is about another blank, says nothing, so the spooler asks again.
+
 It also remembers each blank that it has used. If the printer offers one again, nothing is sent, and
 `PRINTER` says `used_blank`. Take that blank out, and printing goes on by itself.
 
@@ -47,13 +49,17 @@ Then connect to port 9000, as with `nc 127.0.0.1 9000`, and type the lines that 
 The spooler gives the printer 5 seconds to acknowledge a frame, or what `--timeout` says. After a
 failure it connects again, with pauses of up to 2 seconds, for as long as it takes.
 
+The data folder is the only record of what has been printed. If you restore an older copy, the
+labels that came out since then are printed again.
+
 The simulated printer writes a line for each label that comes out. `--noise 20` gives a fifth of its
 frames a random fault of the link, and [faults.stet](src/printer/faults.stet) lists the kinds for
 `--fault`. Give each run a different `--roll`, or none, since the spooler won't use a blank twice.
 
 ## The technicians' protocol
 Requests and replies are lines of UTF-8. A name has 1 to 64 letters, digits, `-`, `_` or `.`. A
-batch has 1 to 10,000 labels, and a label's text has up to 200 bytes and no control characters.
+batch has 1 to 10,000 labels. A label's text has up to 200 bytes, isn't blank, and has no control
+characters or marks that change the direction of text.
 
 | Request | Reply |
 |-|-|
@@ -96,8 +102,9 @@ that the blanks in an earlier version's data aren't used again.
 - A label is saved as done exactly when the printer reports that label on the blank that it was sent
   for, and no longer has that blank loaded. A technician's word never makes it done.
 - Unless a technician asks for a reprint, a label is only sent again for the same blank, when the
-  printer says that it's unprinted and still loaded. Any other report on that blank stops the batch.
-  Only a KEEP or REPRINT that names that label and blank moves it then, and such an answer is taken.
+  printer says that it's unprinted and still loaded. Any other well-formed report on that blank
+  stops the batch. Only a KEEP or REPRINT that names that label and blank moves it then, and such an
+  answer is taken.
 - No two labels are sent for or reported on the same blank, in one batch or in several, and a
   reprint goes on a new one. A waiting label whose turn has come takes any unused blank.
 - `LABELS` shows each label as it's saved, so a `done` and its blank are what the printer vouched
