@@ -306,7 +306,8 @@ pub fn State.hear(edit self, report: Report) -> Heard? {
   Heard { job, step }
 }
 
-// Data that's older than the table of blanks has its own only in its labels and batches.
+// A blank that was used before the table of blanks existed only shows in a batch or a label. The
+// rows are tested again because a proof doesn't know what an index on disk holds.
 fn State.is_used(self, blank: BlankId) -> Bool {
   claim if @owner_of(blank) is not none { result } else if @is_valid() { not result }
 
