@@ -49,8 +49,8 @@ Then connect to port 9000, as with `nc 127.0.0.1 9000`, and type the lines that 
 The spooler gives the printer 5 seconds to acknowledge a frame, or what `--timeout` says. After a
 failure it connects again, with pauses of up to 2 seconds, for as long as it takes.
 
-The data folder is the only record of what has been printed. If you restore an older copy, the
-labels that came out since then are printed again.
+The data folder is the only record of what has been printed. If you restore an older copy, or the
+store's journal is cut short, the labels whose record was lost are printed again, with no warning.
 
 The simulated printer writes a line for each label that comes out. `--noise 20` gives a fifth of its
 frames a random fault of the link, and [faults.stet](src/printer/faults.stet) lists the kinds for
