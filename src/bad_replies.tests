@@ -1,0 +1,200 @@
+// These tests put the simulated printer's machine behind replies of their own choosing. It always
+// prints properly, and the scene decides what the real spooler gets to hear of that.
+import codec
+import crc
+import server/scenarios { close, listen_at, power_loss, start, write_bytes }
+import /share/frame { Frame }
+import /share/message { Command }
+import ./helpers { batch, send }
+import ./main
+import ./printer/machine { Machine, Stamp }
+
+with scenarios
+
+// What the printer sends back. With none of these, it's silent.
+type Line =
+  | proper
+  | saying(List<u8>)  // This message, with the right checksum and number.
+  | wrong_checksum
+  | hang_up
+
+fn saying(message: [u8]) -> List<Line> { [:saying(copy message)] }
+
+type Printer {
+  machine: Machine = Machine("R", 100),
+  connection: Int = 0,
+  awaiting: Frame? = none,  // The frame that the spooler wants a reply to.
+  heard: List<Text> = [],   // The commands that have been acted on.
+}
+
+fn checked(body: [u8]) -> List<u8> {
+  concat([codec.hex(crc.crc32(0, body).be_bytes()), " ", body, "\n"])
+}
+
+// Sends the bytes, and waits for the next frame, on this connection or a new one.
+fn Printer.write(edit self, bytes: [u8], hangs_up: Bool = false) {
+  name = "printer{@connection}"
+  listen_at("printer{@connection + 1}", 9100)
+  var reply = write_bytes(name, bytes, if hangs_up { 1ms } else { 6s })
+  if reply.bytes().is_empty() and (hangs_up or reply.is_closed()) {
+    close(name)
+    @connection += 1
+    reply = write_bytes("printer{@connection}", "", 3s)
+  }
+
+  @awaiting = frame.decode(reply.bytes().trim_end())
+}
+
+// Returns none if the spooler has nothing to print.
+fn Printer.command(edit self) -> Command? {
+  if @awaiting is none { @write("") }
+  message.decode_command((try @awaiting).message)
+}
+
+fn Printer.answer(edit self, lines: [Line]) {
+  command = @command() else panic("the spooler has sent nothing")
+  sequence = @awaiting?.sequence else panic("it has sent a command")
+  answer = @machine.receive(Stamp { connection: @connection, sequence }, command)
+  report = answer?.report.encode() else panic("each frame is newer than the last")
+  @heard.push(command.encode())
+
+  bytes = lines.flat_map(line => match line {
+    :proper => checked("{sequence} {report}")
+    :saying(text) => checked(concat(["{sequence} ", text]))
+    :wrong_checksum => checked("{sequence} {report}").replace("REPORT", "RAPORT")
+    :hang_up => List<u8>()
+  })
+
+  @write(bytes, hangs_up: lines.has(:hang_up))
+}
+
+// Answers properly until the spooler sends a label for this blank.
+fn Printer.work_until(edit self, blank: Str) {
+  while not (@command() is some(:print(on, _)) and on == blank) { @answer([:proper]) }
+}
+
+// Answers until the queue is empty, and gives those lines to each command about R-2.
+fn Printer.work(edit self, about_second: [Line] = [:proper]) {
+  for _ in 0..30 {
+    command = @command() else return
+    @answer(if command.encode().words().has("R-2") { about_second } else { [:proper] })
+  }
+
+  panic("the queue is held up")
+}
+
+fn Printer.count(self, start: Str) -> Int { @heard.count(command => command.starts_with(start)) }
+
+fn with_batches(scene: fn(edit Printer)) {
+  scenarios.run(main.main, settings: helpers.flags("127.0.0.1"), () => {
+    listen_at("printer0", 9100)
+    expect send("ann", batch("a", ["X1:1", "X1:2", "X1:3"])) == "OK accepted 3"
+    expect send("ann", batch("b", ["Q1"])) == "OK accepted 1"
+    var printer = Printer {}
+    scene(edit printer)
+  })
+}
+
+const foreign_job = "REPORT R-3 R-2 Job#7 1 test page"
+const other_blank = "REPORT R-3 R-1 a 1 X1:1"
+const stopped = "OK a stopped labels=3 done=1 kept=0 label=2 blank=R-2 why=bad_report"
+
+fn expect_stop() {
+  expect send("ann", "WAIT a") == stopped
+  expect send("ann", "LABELS a") == "OK 3\n1 done R-1 X1:1\n2 unclear R-2 X1:2\n3 waiting * X1:3"
+}
+
+fn expect_finish(edit printer: Printer) {
+  printer.work()
+  expect send("ann", "WAIT a") == "OK a finished labels=3 done=3 kept=0"
+  expect send("ann", "LABELS a") == "OK 3\n1 done R-1 X1:1\n2 done R-2 X1:2\n3 done R-3 X1:3"
+  expect send("ann", "LABELS b") == "OK 1\n1 done R-4 Q1"
+  expect printer.count("PRINT") == 4
+}
+
+test "a report that can't be read stops its batch, which stays stopped until it's answered for" {
+  with_batches(printer => {
+    printer.work(about_second: saying(foreign_job))
+    expect printer.count("PRINT R-2") == 1 and printer.count("ASK R-2") == 3
+    expect_stop()
+    expect send("ann", "LABELS b") == "OK 1\n1 done R-3 Q1"
+
+    power_loss()
+    start([])
+    expect send("bo", "STATUS a") == stopped
+    expect send("bo", "KEEP a 2 R-2") == "OK a queued labels=3 done=1 kept=1"
+    printer.work(about_second: saying(foreign_job))
+    expect send("bo", "WAIT a") == "OK a finished labels=3 done=2 kept=1"
+    expect send("bo", "LABELS a") == "OK 3\n1 done R-1 X1:1\n2 kept R-2 X1:2\n3 done R-4 X1:3"
+  })
+}
+
+test "so does a report about another blank" {
+  with_batches(printer => {
+    printer.work(about_second: saying(other_blank))
+    expect_stop()
+    expect send("ann", "LABELS b") == "OK 1\n1 done R-3 Q1"
+
+    expect send("ann", "REPRINT a 2 R-2") == "OK a queued labels=3 done=1 kept=0"
+    printer.work(about_second: saying(other_blank))
+    expect send("ann", "WAIT a") == "OK a finished labels=3 done=3 kept=0"
+    expect send("ann", "LABELS a") == "OK 3\n1 done R-1 X1:1\n2 done R-4 X1:2\n3 done R-5 X1:3"
+  })
+}
+
+test "bad replies to the PRINT and two ASKs stop nothing, and each label has its own count" {
+  with_batches(printer => {
+    for blank in ["R-2", "R-3"] {
+      printer.work_until(blank)
+      for _ in 0..3 { printer.answer(saying("REPORT")) }
+    }
+
+    expect_finish(edit printer)
+  })
+}
+
+test "replies with a wrong checksum stop nothing" {
+  with_batches(printer => {
+    printer.work_until("R-2")
+    for _ in 0..6 { printer.answer([:wrong_checksum]) }
+    expect_finish(edit printer)
+  })
+}
+
+test "silence and a closed connection neither add to the count nor clear it" {
+  with_batches(printer => {
+    printer.work_until("R-2")
+    printer.answer([])
+    for lines in [saying("HELLO"), [], saying("HELLO"), [:hang_up], saying("HELLO")] {
+      expect printer.command() == Command.ask("R-2")
+      expect send("ann", "STATUS a") == "OK a queued labels=3 done=1 kept=0"
+      printer.answer(lines)
+    }
+
+    expect_stop()
+  })
+}
+
+test "bad replies stop nothing while no label has been sent" {
+  with_batches(printer => {
+    for _ in 0..5 { printer.answer(saying("HELLO")) }
+    expect printer.count("PRINT") == 0
+    expect send("ann", "BATCHES")
+      == "OK 2\na queued labels=3 done=0 kept=0\nb queued labels=1 done=0 kept=0"
+    expect send("ann", "PRINTER") == "OK bad_report"
+    expect_finish(edit printer)
+  })
+}
+
+test "a printer that garbles everything stops just one batch" {
+  with_batches(printer => {
+    printer.work_until("R-2")
+    for _ in 0..4 { printer.answer(saying("HELLO")) }
+    expect_stop()
+
+    for _ in 0..5 { printer.answer(saying("HELLO")) }
+    expect send("ann", "STATUS b") == "OK b queued labels=1 done=0 kept=0"
+    expect send("ann", "LABELS b") == "OK 1\n1 waiting * Q1"
+    expect send("ann", "PRINTER") == "OK bad_report"
+  })
+}
