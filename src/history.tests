@@ -13,12 +13,14 @@ type Name = p | q | r
 type Blank = a | b | c | d
 
 type Record = this_label | nothing | another_label
+type Garble = malformed | wrong_blank
 type Word = keep | reprint
 
 type Action =
   | submit(Name, is_long: Bool)
   | report(loaded: Blank?, Record)
   | print(Blank, next: Blank?, Record)  // Two reports, which would take a label from start to end.
+  | garble(Garble, is_lasting: Bool)    // Bad replies to three ASKs, or else to two.
   | answer(Name, Word, Blank?)          // With no blank, it names the one that the batch has.
 
 type Actions = List<Action> where it.size <= 16
@@ -87,13 +89,17 @@ fn Plain.submit(edit self, name: Name, texts: List<Text>) {
   if expected.contains("accepted") { @batches.push(PlainBatch { name, texts }) }
 }
 
-fn Plain.report(edit self, loaded: Blank?, record: Record) {
-  at = @batches.find_where(each => each.is_ready()) else return
-  edit first = @batches[at]
+fn restart() {
   power_loss()
   scenarios.close("ann")
   listen_at("printer", 9100)
   start([])
+}
+
+fn Plain.report(edit self, loaded: Blank?, record: Record) {
+  at = @batches.find_where(each => each.is_ready()) else return
+  edit first = @batches[at]
+  restart()
   expect exchange("printer", "") == framed(1, "ASK {spelled(first.blank)}")
 
   printed: Text = match record {
@@ -123,6 +129,24 @@ fn Plain.report(edit self, loaded: Blank?, record: Record) {
   } else {
     expect sent == if @batches.any(each => each.is_ready()) { framed(2, "ASK *") } else { "" }
   }
+}
+
+fn Plain.garble(edit self, garble: Garble, is_lasting: Bool) {
+  at = @batches.find_where(each => each.is_ready()) else return
+  edit first = @batches[at]
+  restart()
+
+  // A report about another blank is only bad once a label has been sent.
+  is_about_another = garble is :wrong_blank and first.blank is not none
+  reply: Text = if is_about_another { "REPORT * e {first.job()}" } else { "HELLO" }
+  for _ in 0..if is_lasting { 3 } else { 2 } {
+    listen_at("printer", 9100)
+    expect exchange("printer", "") == framed(1, "ASK {spelled(first.blank)}")
+    expect exchange("printer", framed(1, reply)) == ""
+    scenarios.close("printer")
+  }
+
+  if is_lasting and first.blank is not none { first.doubt = "bad_report" }
 }
 
 fn Plain.answer(edit self, name: Name, word: Word, named: Blank?) {
@@ -163,6 +187,7 @@ test "the spooler agrees with a plain list of batches" (text: LabelText, actions
           plain.expect_listings()
           plain.report(next, record)
         }
+        :garble(garble, is_lasting) => plain.garble(garble, is_lasting)
         :answer(name, word, blank) => plain.answer(name, word, blank)
       }
 
