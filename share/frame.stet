@@ -27,11 +27,28 @@ pub fn decode(line: [u8]) -> Frame? {
       and body.cut(' ').1 == some(frame.message.bytes)
   }
 
-  (stated, rest) = line.cut(' ')
-  body = try rest
-  if stated != checksum(body).bytes { return none }
+  body = try checked_body(line)
   (sequence, message) = (try body.utf8()).cut(' ')
   Frame { sequence: try sequence.to_int(), message: try message }
+}
+
+// Returns the number of a line whose checksum is right, even if its message is missing or isn't
+// UTF-8.
+pub fn sequence_of(line: [u8]) -> Int? {
+  claim every sequence: Int {
+    (result == sequence)
+      == (line.cut(' ').1 is some(body)
+        and line == line_for(body)
+        and parsed_int(body.cut(' ').0) == sequence)
+  }
+
+  (try checked_body(line)).cut(' ').0.to_int()
+}
+
+fn checked_body(line: [u8]) -> [u8]? {
+  (stated, rest) = line.cut(' ')
+  body = try rest
+  if stated == checksum(body).bytes { body } else { none }
 }
 
 fn checksum(body: [u8]) -> Text {

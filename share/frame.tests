@@ -12,13 +12,21 @@ test "a frame reads back as it was written" (frame: Frame) {
   expect decode(line_of(frame)) == frame
 }
 
+test "a line with the right checksum has its number, whatever follows" (
+  number: Int,
+  rest: List<u8>,
+) {
+  body = each(concat(["{number} ", rest]), concat(["{number}"]))
+  expect sequence_of(concat([checksum(body), " ", body])) == number
+}
+
 test "a frame with any one byte changed is refused" {
   line = line_of(Frame { sequence: 7, message: sample })
   for at in 0..line.size {
     for flipped_bits in 1..=255 {
       var damaged = copy line
       damaged[at] ^= u8(flipped_bits)
-      expect decode(damaged) is none
+      expect decode(damaged) is none and sequence_of(damaged) is none
     }
   }
 }

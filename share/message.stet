@@ -17,6 +17,14 @@ pub data Report {
   printed: Job?,     // What the printer's record says that it printed on that blank.
 }
 
+// The blank that it names, which its report has to be about.
+pub fn Command.blank(self) -> BlankId? {
+  match self {
+    :ask(about) => about
+    :print(on, _) => on
+  }
+}
+
 pub fn Command.encode(self) -> Text {
   claim result == command_text(self)
 

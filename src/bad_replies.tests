@@ -2,7 +2,7 @@
 // prints properly, and the scene decides what the real spooler gets to hear of that.
 import codec
 import crc
-import server/scenarios { close, listen_at, power_loss, start, write_bytes }
+import server/scenarios { close, listen_at, power_loss, set_disk_fault, start, write_bytes }
 import /share/frame { Frame }
 import /share/label { BatchName, BlankId, Job }
 import /share/message { Command, Report }
@@ -205,6 +205,51 @@ test "a printer that garbles everything stops just one batch" {
     expect send("ann", "STATUS b") == "OK b queued labels=1 done=0 kept=0"
     expect send("ann", "LABELS b") == "OK 1\n1 waiting * Q1"
     expect send("ann", "PRINTER") == "OK bad_report"
+  })
+}
+
+test "an ASK doesn't count if a usable reply follows its bad one, nor twice if that's repeated" {
+  with_batches(printer => {
+    bad = saying(each(foreign_job, other_blank))
+    printer.work_until("R-2")
+    for _ in 0..3 { printer.answer(bad + bad) }
+    printer.answer(bad + [:proper])
+    expect_finish(edit printer)
+  })
+}
+
+test "a usable report clears the count, even if it only says that the label didn't come out" {
+  with_batches(printer => {
+    printer.work_until("R-2")
+    printer.answer([], obeys: false)
+    for _ in 0..2 { printer.answer(saying("HELLO")) }
+    printer.answer([:proper])
+
+    for _ in 0..3 { printer.answer(saying("HELLO")) }
+    expect send("ann", "STATUS a") == "OK a queued labels=3 done=1 kept=0"
+    printer.answer(saying("HELLO"))
+    expect_stop()
+  })
+}
+
+test "a message that's missing or isn't UTF-8 is a bad reply too" {
+  with_batches(printer => {
+    printer.work(about_second: [each(Kind.no_message, :not_utf8).line()])
+    expect_stop()
+  })
+}
+
+test "a stop that can't be saved is tried again" {
+  with_batches(printer => {
+    printer.work_until("R-2")
+    set_disk_fault(:full)
+    for _ in 0..4 { printer.answer(saying("HELLO")) }
+    expect send("ann", "PRINTER") == "OK storage_failed"
+    expect send("ann", "STATUS a") == "OK a queued labels=3 done=1 kept=0"
+
+    set_disk_fault(:ok)
+    printer.answer(saying("HELLO"))
+    expect_stop()
   })
 }
 

@@ -9,6 +9,7 @@ pub type Doubt =
   | no_record      // It's no longer loaded, and the printer has no record of printing on it.
   | still_loaded   // The printer says that it's printed, and also that it's loaded next.
   | another_label  // The printer says that it printed something else on it.
+  | bad_report     // It keeps replying with messages that are malformed or about another blank.
 
 // Where the current label stands.
 pub type Stage =
@@ -116,6 +117,18 @@ fn judge(blank: BlankId, job: Job, report: Report) -> Step {
     some(_) if is_loaded => :stop(:still_loaded)
     some(printed) => if printed == job { :done(blank) } else { :stop(:another_label) }
   }
+}
+
+// Stops the batch, since the printer gives no usable report on this blank. Returns false if the
+// current label isn't waiting for one.
+pub fn Batch.give_up(edit self, blank: BlankId) -> Bool {
+  claim result == (old @stage == :sent(blank))
+  claim @stage == if result { :stopped(blank, :bad_report) } else { old @stage }
+  claim @done == old @done and @kept == old @kept and @size == old @size
+
+  if @stage != :sent(blank) { return false }
+  @stage = :stopped(blank, :bad_report)
+  true
 }
 
 // What a technician found when they looked for a stopped batch's label.

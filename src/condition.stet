@@ -3,7 +3,8 @@
 pub type Condition =
   | idle  // No batch is in line.
   | printing
-  | no_answer  // The printer can't be reached, or didn't acknowledge a frame in time.
+  | no_answer   // The printer can't be reached, or didn't acknowledge a frame in time.
+  | bad_report  // It replies, but nothing that it says can be used.
   | out_of_blanks
   | used_blank      // A label may already be on the blank that's loaded.
   | refusing        // The printer answers, but doesn't print.

@@ -150,6 +150,8 @@ fn may_move(number: LabelNumber, from: Stage, to: Stage, outcome: Outcome?, caus
     (:sent(blank), :waiting, :report(_)) => outcome == :done(blank)
     (:sent(blank), :stopped(at, _), :report(report)) =>
       at == blank and report.about == blank and outcome is none
+    (:sent(blank), :stopped(at, :bad_report), :bad_replies(about)) =>
+      at == blank and about == blank and outcome is none
     (:stopped(blank, _), :waiting, :verdict(named, at, verdict)) =>
       named == number and at == blank and (outcome is none) == (verdict is :reprint)
     else => false

@@ -8,13 +8,16 @@ import tasks
 import server/rules
 import server/saved_state
 import /share/label { BlankId }
-import /share/message { Report }
+import /share/message { Command, Report }
 import ./condition { Condition, Gauge }
-import ./link { Link }
+import ./link { BadReply, Link }
 import ./state { database, Heard, State }
 
 const first_retry_delay = 100ms
 const max_retry_delay = 2s
+
+// A batch stops once this many ASKs about its label's blank have got only bad replies.
+const max_bad_asks = 3
 
 type NotSaved { cause: error.Error }
 
@@ -38,11 +41,15 @@ pub fn run(printer: settings.Peer, timeout: Duration) {
   claim before save_report(report) { last Link.exchange returned latest and latest == report }
 
   var retries = backoff.Backoff.new(Int.max_value(), first_retry_delay, max_retry_delay)
+
+  // Any usable report clears this. A label is only sent on one, so each starts a count of its own.
+  var bad_asks = 0
   while not tasks.is_canceled() {
-    work_through_queue(printer, timeout, edit retries) catch e {
+    work_through_queue(printer, timeout, edit retries, edit bad_asks) catch e {
       if tasks.is_canceled() { return }
       match e {
         NotSaved(failure) => note_failure(:storage_failed, failure.cause)
+        BadReply(_) => note_failure(:bad_report, error.other("the printer's reply can't be used"))
         error.Error(cause) => note_failure(:no_answer, cause)
       }
 
@@ -56,10 +63,20 @@ fn note_failure(condition: Condition, cause: error.Error) {
   if Gauge.set(condition) { Log.line("printing was interrupted: {cause}") }
 }
 
-// Waits for a batch, and then stays connected to the printer until the queue is empty.
-fn work_through_queue(printer: settings.Peer, timeout: Duration, edit retries: backoff.Backoff) {
+// Waits for a batch, and then stays connected to the printer until the queue is empty, or a frame
+// isn't acknowledged.
+fn work_through_queue(
+  printer: settings.Peer,
+  timeout: Duration,
+  edit retries: backoff.Backoff,
+  edit bad_asks: Int,
+) {
   // No frame follows one that wasn't acknowledged. The next call opens a new connection.
   claim before Link.exchange(_, _) { not Link.exchange failed _ }
+
+  // **A bad link stops no batch.** Without a report, it takes a bad reply to an ASK about that
+  // blank.
+  claim before save_stop(blank) { Link.exchange(_, Command.ask(blank)) failed BadReply {} }
 
   work = database.watch(state => state.first_in_line() is not none)
   if not work.is_due() {
@@ -71,15 +88,39 @@ fn work_through_queue(printer: settings.Peer, timeout: Duration, edit retries: b
   if Gauge.condition() is :idle { _ = Gauge.set(:printing) }
   var printer_link = link.connect(printer, timeout)
   while database.state().first_in_line() is some(first) {
-    condition = try_label(edit printer_link, first.batch.blank())
+    sent_for = first.batch.blank()
+    condition = try_label(edit printer_link, sent_for, edit bad_asks) catch BadReply(failure) {
+      blank = sent_for else fail failure
+      if bad_asks < max_bad_asks { fail failure }
+      save_stop(blank)
+      _ = Gauge.set(:printing)
+      return retries.reset()
+    }
+
     _ = Gauge.set(condition)
     if condition is :printing { retries.reset() } else if not retries.wait() { return }
   }
 }
 
 // Takes the first label in line as far as it can go with one PRINT.
-fn try_label(edit printer: Link, sent_for: BlankId?) -> Condition {
-  var heard = save_report(printer.exchange(:ask(sent_for))) else return :idle
+fn try_label(edit printer: Link, sent_for: BlankId?, edit bad_asks: Int) -> Condition {
+  // Only a bad reply to the ASK about a sent label adds to the count, and only a report clears it.
+  claim bad_asks
+    == if Link.exchange returned _ {
+      0
+    } else if sent_for is not none and Link.exchange failed BadReply {} {
+      old bad_asks + 1
+    } else {
+      old bad_asks
+    }
+
+  report = printer.exchange(:ask(sent_for)) catch BadReply(failure) {
+    if sent_for is not none { bad_asks += 1 }
+    fail failure
+  }
+
+  bad_asks = 0
+  var heard = save_report(report) else return :idle
   if heard.step is :print(blank) {
     heard = save_report(printer.exchange(:print(blank, heard.job))) else return :idle
   }
@@ -109,6 +150,20 @@ fn save_report(report: Report) -> Heard? {
     }
 
     heard
+  }) catch cause {
+    fail NotSaved { cause }
+  }
+}
+
+// Returns once the stop is on disk.
+fn save_stop(blank: BlankId) {
+  claim before State.give_up(_, given_up) { given_up == blank }
+
+  database.change(rules.no_caller(), (state, tx) => {
+    tx.allow_when_full()
+    if state.give_up(blank) is some(label) {
+      tx.log_after_commit("batch {label.batch} stopped at label {label.number}: bad_report")
+    }
   }) catch cause {
     fail NotSaved { cause }
   }

@@ -33,7 +33,10 @@ fn Label.blank(self) -> BlankId? {
 // The label that a blank was used for.
 pub data Owner { batch: BatchName, number: LabelNumber }
 
-type Cause = report(Report) | verdict(number: LabelNumber, blank: BlankId, verdict: Verdict)
+type Cause =
+  | report(Report)
+  | bad_replies(about: BlankId)
+  | verdict(number: LabelNumber, blank: BlankId, verdict: Verdict)
 
 // The batches that are ready are printed in the order of their turns.
 pub data Entry { turn: Int, batch: Batch }
@@ -217,7 +220,7 @@ fn State.next_turn(edit self) -> Int {
 
 // ## Printing
 
-// Only `hear` takes a batch from the front of the line, and others join at its end.
+// Only `hear` and `give_up` take a batch from the front of the line, and others join at its end.
 pub fn State.first_in_line(self) -> Named? {
   claim if result is some(first) {
     @batch_at(first.name) == first.batch and @is_first(first.name)
@@ -304,6 +307,34 @@ pub fn State.hear(edit self, report: Report) -> Heard? {
 
   if step is :done(blank) { @finish_label(name, number, :done(blank)) }
   Heard { job, step }
+}
+
+// Stops the first batch in line, if its label was sent for this blank. Returns that label.
+pub fn State.give_up(edit self, blank: BlankId) -> Owner? {
+  // **The batch stops, and so leaves the line.** Its label keeps its blank.
+  claim if result is some(label) {
+    (old self).is_first(label.batch)
+      and (old self).stage_of(label.batch) == :sent(blank)
+      and @stage_of(label.batch) == :stopped(blank, :bad_report)
+      and @batch_at(label.batch)?.current() == label.number
+      and @batches.differs_only_at(old @batches, label.batch)
+  } else {
+    identical(self, old self)
+  }
+
+  claim (result is not none) == ((old self).first_in_line()?.batch.stage == :sent(blank))
+
+  // **Bad replies finish no label, and free no blank.**
+  claim identical(@labels, old @labels) and identical(@blanks, old @blanks)
+  claim if (old self).is_valid() { @is_valid() }
+
+  Named { name, batch: before } = try @first_in_line()
+  number = before.current() else panic("a batch that's in line is unfinished")
+  var batch = before
+  if not batch.give_up(blank) { return none }
+  _ = @batches.update(name, entry => { entry.batch = batch })
+  @note_cause(name, :bad_replies(blank))
+  Owner { batch: name, number }
 }
 
 // A blank that was used before the table of blanks existed only shows in a batch or a label. The

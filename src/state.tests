@@ -98,6 +98,31 @@ test "a stopped batch can't go on without a verdict on that stop" {
   }) == unfair
 }
 
+test "bad replies only stop the batch whose label was sent for their blank" {
+  expect rule_broken([offer], state => {
+    expect state.give_up("A") is none
+    expect state.give_up("B") == Owner { batch: "p1", number: 2 }
+    expect state.give_up("B") is none
+  }) is none
+
+  expect rule_broken([offer], state => {
+    _ = state.give_up("B")
+    state.note_cause("p1", :bad_replies("A"))
+  }) == unfair
+}
+
+test "bad replies can't make a label done, or have it sent" {
+  expect rule_broken([offer], state => {
+    _ = state.hear(evidence)
+    state.note_cause("p1", :bad_replies("B"))
+  }) == unearned
+
+  expect rule_broken([], state => {
+    _ = state.hear(offer)
+    state.note_cause("p1", :bad_replies("B"))
+  }) == unfair
+}
+
 test "a batch can't forget the blank that its label was sent for" {
   expect rule_broken([offer], state => {
     state.move_batch(no_record)
