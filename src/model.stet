@@ -153,6 +153,13 @@ pub fn Shop.acknowledge(edit self, crashes: Bool) {
   if heard.step is :print(blank) and not crashes { @frames.push(:print(blank, heard.job)) }
 }
 
+// It gives up on a blank, since the printer's reply to its latest frame was bad. That's safe after
+// any number of bad replies, and whatever they said, so the model has neither.
+pub fn Shop.give_up(edit self, blank: BlankId) {
+  if @frames_passed != @frames.size { return }
+  _ = @state.give_up(blank)
+}
+
 // ## The printer
 
 // Any frame that was ever sent arrives, for the first time or again. After a print, `next` is

@@ -78,6 +78,25 @@ test "a second batch passes one whose blank is still loaded, once there's anothe
   expect shop.ink.keys() == ["A", "B"] and shop.listing("p2") == "1\n1 done B N"
 }
 
+test "after bad replies, a label is kept if it came out, and printed again if it didn't" {
+  came_out = each(true, false)
+  var shop = shop_with_frame_on_its_way()
+  if came_out { shop.deliver(1, "B", remembers: true) }
+  shop.ask("A")
+  shop.deliver(2, none, remembers: true)
+  shop.give_up("A")
+  expect shop.state.batch("p1").stage == Stage.stopped("A", :bad_report)
+
+  shop.inspect("p1")
+  shop.deliver_answer(0)
+  shop.deliver(1, none, remembers: true)  // The PRINT arrives late, or again.
+  shop.load("B")
+  shop.ask_and_hear(none)
+  shop.round_trip("C")
+  expected = if came_out { "1 kept A L1\n2 done B L2" } else { "1 done B L1\n2 waiting * L2" }
+  expect shop.listing("p1") == "2\n{expected}" and shop.ink.has("A") == came_out
+}
+
 test "someone else's label on the blank stops the batch" {
   var shop = shop_with_frame_on_its_way()
   shop.print_other(1, "L1")
