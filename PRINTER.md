@@ -15,7 +15,8 @@ reply has the number of the frame that it answers. Both sides drop a damaged fra
 ## Messages
 Fields are separated by single spaces. A blank's identifier has 1 to 64 letters, digits, `-`, `_` or
 `.`, and `*` stands for no blank. A batch's name, a label's number and its text have the limits in
-README.md, and a frame whose message breaks them is dropped like a damaged one.
+README.md, and a message that breaks them is malformed. The printer drops a malformed command like a
+damaged frame.
 
 | From | Message | Meaning |
 |-|-|-|
@@ -24,7 +25,21 @@ README.md, and a frame whose message breaks them is dropped like a damaged one.
 | Printer | `REPORT loaded blank` | `loaded` is next, and I have no record of printing on `blank`. |
 | Printer | `REPORT loaded blank batch number text` | `loaded` is next, and this is what I printed on `blank`. |
 
-A REPORT acknowledges either command.
+A REPORT acknowledges either command, if it's about the blank that the command named. Any REPORT
+acknowledges `ASK *`.
+
+## Bad replies
+A *bad reply* is a frame with the right checksum and the awaited number, whose message is malformed
+or, once a label has been sent, is about a blank other than that label's. It's no acknowledgment, so
+the spooler waits on for a usable reply until its time is up, and then asks on a new connection.
+
+- When three ASKs about a sent label's blank have each got a bad reply and no usable one, with no
+  usable report in between, its batch stops with `why=bad_report`. The reply to a PRINT doesn't
+  count toward the three.
+- Silence, a broken connection, a wrong checksum or a wrong number neither adds to the count nor
+  clears it. Each label and blank has its own count, which begins again if the spooler restarts.
+- While no label has been sent, no batch stops. So a printer that garbles everything stops one batch
+  at most, and the rest wait.
 
 ## What a printer has to do
 1. Print only on the blank that the command names, and only if it's loaded.
@@ -32,6 +47,7 @@ A REPORT acknowledges either command.
 3. Report a blank as printed only once its label has come out whole. A printer that loses its record
    is safe, but a batch may stop.
 4. Finish one command before it starts the next, even if they came on different connections.
-5. Ignore a frame unless it's newer than each that it has acted on. A frame is newer if its
-   connection was opened later, or on the same connection, if its number is higher. So a PRINT that
-   was repeated or held up can't take effect after the printer has said that it didn't print.
+5. Ignore a frame unless it's newer than each that it has acted on or replied to. A frame is newer
+   if its connection was opened later, or on the same connection, if its number is higher. So a
+   PRINT that was repeated or held up can't take effect after the printer has said that it didn't
+   print, or after its batch has stopped.

@@ -12,10 +12,15 @@ sends it. If the acknowledgment is lost, or anything crashes, it asks the printe
 | unprinted, and still loaded next | sends the label again, for the same blank |
 | anything else | stops the batch for the technician |
 
-A report that can't be read, or is about another blank, says nothing, so the spooler asks again.
+A *bad reply* has the right checksum and number, but its message is malformed or, once a label has
+been sent, is about another blank. It says nothing, so the spooler asks again. When three ASKs about
+a sent label's blank have each got a bad reply and no usable one, with no usable report in between,
+the batch stops for the technician, and the others go on. Silence and damaged frames never stop a
+batch, and nor does a bad reply while no label has been sent. `PRINTER` says `bad_report` while bad
+replies hold up the queue.
 
-It also remembers each blank that it has used. If the printer offers one again, nothing is sent, and
-`PRINTER` says `used_blank`. Take that blank out, and printing goes on by itself.
+The spooler also remembers each blank that it has used. If the printer offers one again, nothing is
+sent, and `PRINTER` says `used_blank`. Take that blank out, and printing goes on by itself.
 
 [PRINTER.md](PRINTER.md) has the printer's protocol, and [NOTES.md](NOTES.md) the open questions.
 
@@ -68,13 +73,14 @@ characters or marks that change the direction of text.
 | `WAIT name` | The same, once the batch has stopped or finished, or after a minute |
 | `LABELS name` | `OK n`, then n lines of `number waiting\|sent\|unclear\|done\|kept blank text`, with `*` for no blank |
 | `BATCHES` | `OK n`, then the status of each of the n unfinished batches |
-| `PRINTER` | `OK` and `idle`, `printing`, `no_answer`, `out_of_blanks`, `used_blank`, `refusing` or `storage_failed` |
+| `PRINTER` | `OK` and `idle`, `printing`, `no_answer`, `bad_report`, `out_of_blanks`, `used_blank`, `refusing` or `storage_failed` |
 | `KEEP name number blank` | The new status. The technician has found the stopped label, and it's good |
 | `REPRINT name number blank` | The new status. The stopped label is missing or spoiled, so it's printed again |
 
 A stopped batch's status ends with the label's number, the blank to look for, and why it stopped.
 That's `no_record` if the blank has gone and the printer has no record of it, `still_loaded` if it's
-said to be both printed and loaded, or `another_label` if something else was printed on it.
+said to be both printed and loaded, `another_label` if something else was printed on it, or
+`bad_report` if the printer kept giving bad replies about it.
 
 | `ERR` and | Means |
 |-|-|
@@ -109,8 +115,10 @@ that the blanks in an earlier version's data aren't used again.
   reprint goes on a new one. A waiting label whose turn has come takes any unused blank.
 - `LABELS` shows each label as it's saved, so a `done` and its blank are what the printer vouched
   for.
-- The data only changes by a batch or an answer that was read from a technician, or by the printer's
-  latest report.
+- The data only changes by a batch or an answer that was read from a technician, by the printer's
+  latest report, or by a stop for bad replies.
+- Such a stop is only made after an ASK about that label's blank has got a bad reply. It finishes no
+  label and frees no blank, and the batch then stays stopped like any other.
 
 **The link** ([link.stet](src/link.stet), [frame.stet](share/frame.stet)):
 - An exchange sends at most one frame, which has its command and the next number. No frame follows
@@ -119,38 +127,46 @@ that the blanks in an earlier version's data aren't used again.
   damage can get past a CRC-32, about one time in four billion.
 - An exchange only returns the report in a frame that has the right checksum and its own number. A
   command or a report that's spelled as in PRINTER.md is read exactly as it was written.
+- If the command named a blank, the report that's returned is about that blank. So a bad reply never
+  makes a label done, or has it sent again.
+- An exchange only ends as a bad reply if it read a line with the right checksum and its own number.
+  So silence, a broken connection, a wrong checksum or a wrong number never stops a batch.
 - The simulated printer's machine ignores just the frames that are repeated or overtaken, and only
   prints on the blank that's named and loaded.
 
 **What comes out.** Across any number of batches, no accepted batch is lost, no label comes out
 twice or is skipped, and each that's finished is on the blank that's reported for it. That holds
 however frames and technicians' answers are lost, repeated or delayed, and through crashes, repeated
-batches, jams, changed rolls and lost records. It's proved of the real state and its changes, inside
-[a model](src/model.stet) of the spooler's loop, a printer, and a technician who's right about what
-came out. That the programs match the model is only tested.
+batches, jams, changed rolls, lost records and bad replies. It's proved of the real state and its
+changes, inside [a model](src/model.stet) of the spooler's loop, a printer, and a technician who's
+right about what came out. That the programs match the model is only tested.
 
 The model's printer follows PRINTER.md, but it may keep a printed blank loaded or offer it again.
 Even then, no label is printed over with another. The proof stops at these printers:
 - One that has a printed blank loaded and has also lost its record of it. That looks just like a
   lost PRINT, so the same label is sent for that blank again.
-- One that gives two blanks the same identifier, reports a label that didn't come out, or acts on an
-  overtaken frame. The saved data still keeps its rules, but may not match what came out.
+- One that gives two blanks the same identifier, reports a label that didn't come out, or acts on a
+  frame that's older than one it has replied to, even badly. The saved data still keeps its rules,
+  but may not match what came out.
 
 ## What's checked or tested
 Every change is also checked at run time against [the store's rules](src/safeguards.stet), and it's
 proved that the program's own changes keep them. They refuse one that marks a label done without a
 report that vouches for it, frees a stopped batch without a verdict, skips, rewords or reopens a
-label, miscounts, or takes or frees a used blank. They go by the report or verdict that the change
-names.
+label, miscounts, or takes or frees a used blank. They go by the report, the verdict or the bad
+replies that the change names.
 
 The rest is only tested:
 - reading the technicians' requests, and the wording of the other replies, including which `ERR` or
   `why` is given
 - refusing a malformed message whose checksum is right, and lines that are cut short or joined
+- that bad replies stop a batch at exactly the third ASK, so that the others go on, and that a
+  usable report is never taken for a bad reply
 - that the batches' turns follow the order of arrival, and the limit on unfinished ones
 - the timeouts and retries, and that printing ever finishes
 - that the data survives a crash
 
-The tests compare the spooler with a plain list of batches under any reports and answers. They run
-both programs together through each of the printer's faults, crashes, power failures and bad disks,
-and run the built programs on the largest batch.
+The tests compare the spooler with a plain list of batches under any reports and answers, and under
+any mix of usable, bad, damaged and missing replies. They run both programs together through each of
+the printer's faults, crashes, power failures and bad disks, and run the built programs on the
+largest batch.

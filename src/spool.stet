@@ -1,6 +1,6 @@
 // Feeds the queued labels to the printer. It keeps nothing of its own between labels, so a lost
 // acknowledgment, a broken connection and a restart are all mended in one way: by asking the
-// printer about the blank that was saved.
+// printer about the blank that was saved. If that keeps getting bad replies, the batch stops.
 import backoff
 import error
 import settings
