@@ -31,8 +31,8 @@
 - Two labels may have the same text, and both are printed. Spaces in a text are kept as they are.
 - A printer that's unreachable, out of blanks, offering a used one or refusing doesn't stop a batch,
   since nothing is unclear. But every batch waits. Printing goes on by itself once it's mended.
-- A message that's missing or isn't UTF-8 is malformed, and a report on `*` for a sent label is about
-  another blank. So both are bad replies, if the checksum and the number are right.
+- A message that's missing or isn't UTF-8 is malformed, and a report on `*` for a sent label is
+  about another blank. So both are bad replies, if the checksum and the number are right.
 - Each bad reply may take a whole timeout, so a stop for them takes about 20 seconds by default.
   `PRINTER` says how the latest try ended, which is `no_answer` if silence follows a bad reply.
 - A blank counts as used from when a label is first sent for it, and for good. So if a roll is put

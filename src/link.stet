@@ -54,6 +54,10 @@ pub fn Link.exchange(edit self, command: Command) -> Report {
       and every acknowledgment(_, _, _) returned report { report is none }
   }
 
+  claim before frame.sequence_of(heard) {
+    last net.Conn.next_line(_, lines, _) returned true and heard == lines.line()
+  }
+
   var has_replied = false
   @sequence += 1
   line = frame.encode(Frame { sequence: @sequence, message: command.encode() })
