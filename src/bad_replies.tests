@@ -1,108 +1,11 @@
-// These tests put the simulated printer's machine behind replies of their own choosing. It always
-// prints properly, and the scene decides what the real spooler gets to hear of that.
-import codec
-import crc
-import server/scenarios { close, listen_at, power_loss, set_disk_fault, start, write_bytes }
-import /share/frame { Frame }
+// What the spooler does when the printer prints properly, but its replies are garbled.
+import server/scenarios { power_loss, set_disk_fault, start }
 import /share/label { BatchName, BlankId, Job }
-import /share/message { Command, Report }
-import ./helpers { batch, send }
-import ./main
-import ./printer/machine { Machine, Stamp }
+import /share/message { Command }
+import ./bench { Line, Printer, saying, with_batches }
+import ./helpers { send }
 
 with scenarios
-
-// What the printer sends back. With none of these, it's silent.
-type Line =
-  | proper
-  | saying(List<u8>)  // This message, with the right checksum and number.
-  | about(BlankId?)   // The proper report, but for the blank that it names.
-  | no_message
-  | wrong_checksum
-  | wrong_number
-  | hang_up
-
-fn saying(message: [u8]) -> List<Line> { [:saying(copy message)] }
-
-type Printer {
-  machine: Machine = Machine("R", 100),
-  connection: Int = 0,
-  awaiting: Frame? = none,  // The frame that the spooler wants a reply to.
-  heard: List<Text> = [],   // The commands that have been answered.
-}
-
-fn checked(body: [u8]) -> List<u8> {
-  concat([codec.hex(crc.crc32(0, body).be_bytes()), " ", body, "\n"])
-}
-
-// Sends the bytes, and waits for the next frame, on this connection or a new one.
-fn Printer.write(edit self, bytes: [u8], hangs_up: Bool = false) {
-  name = "printer{@connection}"
-  listen_at("printer{@connection + 1}", 9100)
-  var reply = write_bytes(name, bytes, if hangs_up { 1ms } else { 6s })
-  if reply.bytes().is_empty() and (hangs_up or reply.is_closed()) {
-    close(name)
-    @connection += 1
-    reply = write_bytes("printer{@connection}", "", 3s)
-  }
-
-  @awaiting = frame.decode(reply.bytes().trim_end())
-}
-
-// Returns none if the spooler has nothing to print.
-fn Printer.command(edit self) -> Command? {
-  if @awaiting is none { @write("") }
-  message.decode_command((try @awaiting).message)
-}
-
-// Unless it obeys, it prints nothing, and says so in its proper report.
-fn Printer.answer(edit self, lines: [Line], obeys: Bool = true) {
-  command = @command() else panic("the spooler has sent nothing")
-  sequence = @awaiting?.sequence else panic("it has sent a command")
-  taken = if not obeys and command is :print(on, _) { Command.ask(on) } else { command }
-  answer = @machine.receive(Stamp { connection: @connection, sequence }, taken)
-  report = answer?.report else panic("each frame is newer than the last")
-  @heard.push(command.encode())
-
-  bytes = lines.flat_map(line => match line {
-    :proper => checked("{sequence} {report.encode()}")
-    :saying(text) => checked(concat(["{sequence} ", text]))
-    :wrong_checksum => checked("{sequence} {report.encode()}").replace("REPORT", "RAPORT")
-    :about(about) => checked("{sequence} {Report { ..report, about }.encode()}")
-    :no_message => checked("{sequence}")
-    :wrong_number => checked("{sequence - 1} {other_blank}") + checked("{sequence + 9} HELLO")
-    :hang_up => List<u8>()
-  })
-
-  @write(bytes, hangs_up: lines.has(:hang_up))
-}
-
-// Answers properly until the spooler sends a label for this blank.
-fn Printer.work_until(edit self, blank: Str) {
-  while not (@command() is some(:print(on, _)) and on == blank) { @answer([:proper]) }
-}
-
-// Answers until the queue is empty, and gives those lines to each command about R-2.
-fn Printer.work(edit self, about_second: [Line] = [:proper]) {
-  for _ in 0..30 {
-    command = @command() else return
-    @answer(if command.encode().words().has("R-2") { about_second } else { [:proper] })
-  }
-
-  panic("the queue is held up")
-}
-
-fn Printer.count(self, start: Str) -> Int { @heard.count(command => command.starts_with(start)) }
-
-fn with_batches(scene: fn(edit Printer)) {
-  scenarios.run(main.main, settings: helpers.flags("127.0.0.1"), () => {
-    listen_at("printer0", 9100)
-    expect send("ann", batch("a", ["X1:1", "X1:2", "X1:3"])) == "OK accepted 3"
-    expect send("ann", batch("b", ["Q1"])) == "OK accepted 1"
-    var printer = Printer {}
-    scene(edit printer)
-  })
-}
 
 const foreign_job = "REPORT R-3 R-2 Job#7 1 test page"
 const other_blank = "REPORT R-3 R-1 a 1 X1:1"
