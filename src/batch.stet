@@ -17,11 +17,15 @@ pub type Stage =
   | sent(BlankId)            // It may have come out on this blank.
   | stopped(BlankId, Doubt)  // The same, and the printer can't tell.
 
+// What a technician has asked to become of a batch. It takes effect once no label is in the way.
+pub type Halt = held
+
 pub type Batch {
   pub readonly size: LabelNumber,
   pub readonly done: Size = 0,  // The labels that the printer has vouched for.
   pub readonly kept: Size = 0,  // Those that only a technician has.
   pub readonly stage: Stage = :waiting,
+  pub readonly halt: Halt? = none,
 } where done + kept <= size and (done + kept < size or stage is :waiting)
 
 pub Batch is store.Row
@@ -37,8 +41,20 @@ pub fn Batch.current(self) -> LabelNumber? {
   if @finished() < @size { @finished() + 1 } else { none }
 }
 
+// The word that a batch's status has for it.
+pub type Standing = queued | stopped | held | finished
+
+pub fn Batch.standing(self) -> Standing {
+  if @current() is none { return :finished }
+  match (@stage, @halt) {
+    (:waiting, none) | (:sent(_), _) => :queued
+    (:stopped(_, _), _) => :stopped
+    (:waiting, some(:held)) => :held
+  }
+}
+
 // Whether the spooler can work on it now.
-pub fn Batch.is_ready(self) -> Bool { @current() is not none and @stage is not :stopped(_, _) }
+pub fn Batch.is_ready(self) -> Bool { @standing() is :queued }
 
 // The blank that the current label may have come out on.
 pub fn Batch.blank(self) -> BlankId? {
@@ -68,14 +84,14 @@ pub fn Batch.hear(edit self, job: Job, report: Report) -> Step {
       and report.loaded != blank)
   claim if result is :done(blank) { old @stage == :sent(blank) }
   claim @done == old @done + if result is :done(_) { 1 } else { 0 }
-  claim @kept == old @kept and @size == old @size
+  claim @kept == old @kept and @size == old @size and @halt == old @halt
 
   // **No second copy.** A label is only sent for the blank that's loaded, which the batch then
   // remembers. It's only sent again for that same blank, if the printer says that it's unprinted.
   claim if result is :print(blank) {
     report.loaded == blank
       and @stage == :sent(blank)
-      and (old @stage is :waiting
+      and ((old @stage is :waiting and @halt is none)
         or (old @stage == :sent(blank) and report.about == blank and report.printed is none))
   }
 
@@ -124,7 +140,7 @@ fn judge(blank: BlankId, job: Job, report: Report) -> Step {
 pub fn Batch.give_up(edit self, blank: BlankId) -> Bool {
   claim result == (old @stage == :sent(blank))
   claim @stage == if result { :stopped(blank, :bad_report) } else { old @stage }
-  claim @done == old @done and @kept == old @kept and @size == old @size
+  claim @done == old @done and @kept == old @kept and @size == old @size and @halt == old @halt
 
   if @stage != :sent(blank) { return false }
   @stage = :stopped(blank, :bad_report)
@@ -144,7 +160,7 @@ pub fn Batch.resolve(edit self, number: LabelNumber, blank: BlankId, verdict: Ve
   claim if result { @stage is :waiting } else { self == old self }
 
   // A technician's word never makes a label done.
-  claim @done == old @done and @size == old @size
+  claim @done == old @done and @size == old @size and @halt == old @halt
   claim @kept == old @kept + if result and verdict is :keep { 1 } else { 0 }
 
   :stopped(stopped_at, _) = @stage else return false
@@ -152,4 +168,19 @@ pub fn Batch.resolve(edit self, number: LabelNumber, blank: BlankId, verdict: Ve
   @stage = :waiting
   if verdict is :keep { @kept += 1 }
   true
+}
+
+// A technician's request to set a batch aside, or to let it go on.
+pub type Control = hold | release
+
+// A finished batch stays as it is.
+pub fn Batch.control(edit self, control: Control) {
+  // It only records what was asked for. It moves no label, and forgets no blank.
+  claim self == Batch { ..old self, halt: @halt }
+
+  if @current() is none { return }
+  @halt = match control {
+    :hold => :held
+    :release => none
+  }
 }

@@ -26,7 +26,7 @@ pub data Printer {
   machine: Machine = Machine("R", 100),
   connection: Int = 0,
   awaiting: Frame? = none,  // The frame that the spooler wants a reply to.
-  heard: List<Text> = [],   // The commands that have been answered.
+  heard: List<Text> = [],   // The commands that have been acted on.
 }
 
 fn checked(body: [u8]) -> List<u8> {
@@ -53,15 +53,21 @@ pub fn Printer.command(edit self) -> Command? {
   message.decode_command((try @awaiting).message)
 }
 
-// Unless it obeys, it prints nothing, and says so in its proper report.
-pub fn Printer.answer(edit self, lines: [Line], obeys: Bool = true) {
+pub fn Printer.answer(edit self, lines: [Line], obeys: Bool = true) { @reply(@act(obeys), lines) }
+
+// Carries out the command, and returns the proper report without sending it. Unless it obeys, it
+// prints nothing, and the report says so.
+pub fn Printer.act(edit self, obeys: Bool = true) -> Report {
   command = @command() else panic("the spooler has sent nothing")
   sequence = @awaiting?.sequence else panic("it has sent a command")
   taken = if not obeys and command is :print(on, _) { Command.ask(on) } else { command }
   answer = @machine.receive(Stamp { connection: @connection, sequence }, taken)
-  report = answer?.report else panic("each frame is newer than the last")
   @heard.push(command.encode())
+  answer?.report else panic("each frame is newer than the last")
+}
 
+pub fn Printer.reply(edit self, report: Report, lines: [Line] = [:proper]) {
+  sequence = @awaiting?.sequence else panic("the spooler has sent nothing")
   bytes = lines.flat_map(line => match line {
     :proper => checked("{sequence} {report.encode()}")
     :saying(text) => checked(concat(["{sequence} ", text]))
@@ -95,12 +101,15 @@ pub fn Printer.count(self, start: Str) -> Int {
   @heard.count(command => command.starts_with(start))
 }
 
-pub fn with_batches(scene: fn(edit Printer)) {
+// Lets the spooler's next connection through.
+pub fn Printer.plug_in(self) { listen_at("printer{@connection}", 9100) }
+
+pub fn with_batches(scene: fn(edit Printer), is_plugged_in: Bool = true) {
   scenarios.run(main.main, settings: helpers.flags("127.0.0.1"), () => {
-    listen_at("printer0", 9100)
+    var printer = Printer {}
+    if is_plugged_in { printer.plug_in() }
     expect send("ann", batch("a", ["X1:1", "X1:2", "X1:3"])) == "OK accepted 3"
     expect send("ann", batch("b", ["Q1"])) == "OK accepted 1"
-    var printer = Printer {}
     scene(edit printer)
   })
 }

@@ -15,26 +15,30 @@ import ./spool
 import ./state { database, State }
 import ./talk
 
-// The saved data only changes by a batch, a verdict, a report or a stop for bad replies, so their
-// claims cover every change.
+// The saved data only changes by a batch, a verdict, a control, a report or a stop for bad replies,
+// so their claims cover every change.
 claim never uses saved_state.Database.change except [
   talk.save_batch,
   talk.save_verdict,
+  talk.save_control,
   spool.save_report,
   spool.save_stop,
 ]
 
 claim never uses State.submit except [talk.save_batch]
 claim never uses State.resolve except [talk.save_verdict]
+claim never uses State.control except [talk.save_control]
 claim never uses State.hear except [spool.save_report]
 claim never uses State.give_up except [spool.save_stop]
 claim never uses talk.save_batch except [talk.respond]
 claim never uses talk.save_verdict except [talk.respond]
+claim never uses talk.save_control except [talk.respond]
 claim never uses spool.save_report except [spool.run]
 claim never uses spool.save_stop except [spool.work_through_queue]
 claim never uses Batch.give_up except [State.give_up]
 claim never uses Batch.hear except [State.hear]
 claim never uses Batch.resolve except [State.resolve]
+claim never uses Batch.control except [State.control]
 
 // Nothing reaches the printer but the frames of the spooler's loop.
 claim never uses link.connect except [spool.run]

@@ -4,13 +4,14 @@ import ./batch { Batch, Stage }
 import ./state { Named, Owner, State }
 
 pub fn status(name: BatchName, batch: Batch) -> Text {
-  counts = "labels={batch.size} done={batch.done} kept={batch.kept}"
-  number = batch.current() else return "{name} finished {counts}"
-  match batch.stage {
-    :waiting | :sent(_) => "{name} queued {counts}"
-    :stopped(blank, doubt) =>
-      "{name} stopped {counts} label={number} blank={blank} why={doubt.name}"
+  standing = batch.standing()
+  var text = "{name} {standing.name} labels={batch.size} done={batch.done} kept={batch.kept}"
+  if batch.stage is :stopped(blank, doubt) {
+    text.add(" label={batch.finished() + 1} blank={blank} why={doubt.name}")
   }
+
+  if standing is :queued | :stopped and batch.halt is some(halt) { text.add(" then={halt.name}") }
+  text
 }
 
 pub fn batches(all: [Named]) -> Text { listing(all.map(each => status(each.name, each.batch))) }

@@ -1,7 +1,7 @@
 // Reads a technician's requests. README.md describes them.
 import server/listener
 import /share/label { BatchName, BlankId, LabelNumber, LabelText, max_batch_size }
-import ./batch { Verdict }
+import ./batch { Control, Verdict }
 import ./rejection { Rejection }
 
 const max_line_size = 1_024
@@ -14,6 +14,7 @@ pub type Request =
   | wait(name: BatchName)
   | printer
   | resolve(name: BatchName, number: LabelNumber, blank: BlankId, verdict: Verdict)
+  | control(name: BatchName, control: Control)
 
 // After a Rejection, it isn't known where the next request begins.
 pub fn read(edit connection: listener.Connection) -> Request {
@@ -27,6 +28,8 @@ pub fn read(edit connection: listener.Connection) -> Request {
     ["PRINTER"] => :printer
     ["KEEP", name, number, blank] => parse_verdict(name, number, blank, :keep)
     ["REPRINT", name, number, blank] => parse_verdict(name, number, blank, :reprint)
+    ["HOLD", name] => :control(parse_name(name), :hold)
+    ["RELEASE", name] => :control(parse_name(name), :release)
     else => fail Rejection.syntax
   }
 }

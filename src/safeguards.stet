@@ -48,8 +48,17 @@ pub State is saved_state.Stored {
 
     tx.guard_rule("a batch only moves as a report or a verdict allows", moves_are_fair)
 
+    halts_are_kept = after.batches.all_changes(before.batches, (name, was, now) => {
+      batch = now?.batch else return false
+      earlier = was?.batch else return batch.halt is none
+      after.causes.get(name) is some(cause) and keeps_halt(earlier, batch, cause)
+    })
+
+    tx.guard_rule("a hold or a cancel is obeyed, and only changes on request", halts_are_kept)
+
     blanks_are_fresh = after.batches.all_changes(before.batches, (name, was, now) => {
       some(:sent(blank)) = now?.batch.stage else return true
+      if was?.batch.stage == :sent(blank) { return true }
       not before.blanks.has(blank)
         and after.blanks.get(blank) is some(owner)
         and owner.batch == name
@@ -73,6 +82,7 @@ pub State is saved_state.Stored {
 
       proved require if before.is_valid() { outcomes_are_earned }
       proved require if before.is_valid() { moves_are_fair }
+      proved require if before.is_valid() { halts_are_kept }
       proved require if before.is_valid() { blanks_are_fresh and blanks_are_remembered }
     }
   }
@@ -154,6 +164,16 @@ fn may_move(number: LabelNumber, from: Stage, to: Stage, outcome: Outcome?, caus
       at == blank and about == blank and outcome is none
     (:stopped(blank, _), :waiting, :verdict(named, at, verdict)) =>
       named == number and at == blank and (outcome is none) == (verdict is :reprint)
+    (_, _, :control(_)) => to == from and outcome is none
     else => false
+  }
+}
+
+// Whether the halt is the one that was last asked for, and no label has been begun in spite of it.
+fn keeps_halt(was: Batch, now: Batch, cause: Cause) -> Bool {
+  match cause {
+    :control(:hold) => now.halt == :held
+    :control(:release) => now.halt is none
+    else => now.halt == was.halt and (was.halt is none or was.stage is not :waiting)
   }
 }

@@ -5,7 +5,7 @@ import server/saved_state
 import server/store
 import /share/label { BatchName, BlankId, Job, LabelNumber, LabelText }
 import /share/message { Report }
-import ./batch { Batch, Stage, Step, Verdict }
+import ./batch { Batch, Control, Halt, Stage, Step, Verdict }
 import ./rejection { Rejection }
 
 // This also bounds the reply to BATCHES.
@@ -37,6 +37,7 @@ type Cause =
   | report(Report)
   | bad_replies(about: BlankId)
   | verdict(number: LabelNumber, blank: BlankId, verdict: Verdict)
+  | control(Control)
 
 // The batches that are ready are printed in the order of their turns.
 pub data Entry { turn: Int, batch: Batch }
@@ -103,7 +104,7 @@ pub fn State.labels_of(self, name: BatchName) -> List<Label> {
 
 pub data Named { name: BatchName, batch: Batch }
 
-// Returns the batches that are in line or stopped, in the order of their turns.
+// Returns the batches that are in line, stopped or held, in the order of their turns.
 pub fn State.unfinished(self) -> List<Named> {
   @batches
     .all_by(it => it.unfinished)
@@ -160,7 +161,6 @@ pub fn State.submit(edit self, name: BatchName, texts: [LabelText]) -> Submitted
   :accepted
 }
 
-// The batch goes to the end of the line, so that it doesn't cut into one that's being printed.
 pub fn State.resolve(
   edit self,
   name: BatchName,
@@ -198,9 +198,28 @@ pub fn State.resolve(
 
   // If the stop is older than the table of blanks, only the batch has remembered this one.
   if not @blanks.has(blank) { @blanks.insert(blank, Owner { batch: name, number }) }
-  @batches.put(name, Entry { turn: @next_turn(), batch })
-  @note_cause(name, :verdict(number, blank, verdict))
+  @put_batch(name, batch, :verdict(number, blank, verdict))
   batch
+}
+
+// Returns the batch as that leaves it.
+pub fn State.control(edit self, name: BatchName, control: Control) -> Batch {
+  claim if (old self).is_valid() { @is_valid() }
+
+  before = @batch(name)
+  var batch = before
+  batch.control(control)
+  if batch != before { @put_batch(name, batch, :control(control)) }
+  batch
+}
+
+// A batch that comes back into line joins its end, so that it doesn't cut into one that's being
+// printed. Any other keeps its turn.
+fn State.put_batch(edit self, name: BatchName, batch: Batch, take cause: Cause) {
+  before = @batches.get(name) else panic("the batch was just read")
+  turn = if batch.is_ready() and not before.batch.is_ready() { @next_turn() } else { before.turn }
+  @batches.put(name, Entry { turn, batch })
+  @note_cause(name, cause)
 }
 
 fn State.finish_label(edit self, name: BatchName, number: LabelNumber, outcome: Outcome) {
@@ -220,7 +239,8 @@ fn State.next_turn(edit self) -> Int {
 
 // ## Printing
 
-// Only `hear` and `give_up` take a batch from the front of the line, and others join at its end.
+// A batch whose label is sent stays at the front of the line until `hear` or `give_up` settles it.
+// One whose label is waiting may be taken out of line at any time.
 pub fn State.first_in_line(self) -> Named? {
   claim if result is some(first) {
     @batch_at(first.name) == first.batch and @is_first(first.name)
@@ -239,8 +259,8 @@ pub fn State.is_in_line(self, name: BatchName) -> Bool {
 // A label, and what the printer's report meant for it.
 pub data Heard { job: Job, step: Step }
 
-// Acts on the printer's latest report, for the first label in line. The line can be empty if the
-// caller's previous change seemed to fail, but was saved after all.
+// Acts on the printer's latest report, for the first label in line. The line can be empty if a
+// technician has just emptied it, or the caller's previous change seemed to fail but was saved.
 pub fn State.hear(edit self, report: Report) -> Heard? {
   // **Labels go in order.** The job is the first batch's current label, with its saved text.
   claim if result is some(Heard { job, .. }) {
@@ -356,6 +376,8 @@ pub spec fn State.batch_at(self, name: BatchName) -> Batch? { @batches.row(name)
 
 pub spec fn State.stage_of(self, name: BatchName) -> Stage? { @batch_at(name)?.stage }
 
+pub spec fn State.halt_of(self, name: BatchName) -> Halt? { @batch_at(name)?.halt }
+
 pub spec fn State.label_at(self, name: BatchName, number: LabelNumber) -> Label? {
   @labels.row((name, number))
 }
@@ -363,7 +385,7 @@ pub spec fn State.label_at(self, name: BatchName, number: LabelNumber) -> Label?
 // Whether the report lets the batch's current label be sent for this blank.
 spec fn State.may_print(self, name: BatchName, blank: BlankId, report: Report) -> Bool {
   report.loaded == blank and match @stage_of(name) {
-    some(:waiting) => @owner_of(blank) is none
+    some(:waiting) => @halt_of(name) is none and @owner_of(blank) is none
     some(:sent(sent_for)) => sent_for == blank and report.about == blank and report.printed is none
     else => false
   }
@@ -376,11 +398,11 @@ spec fn State.keeps_blanks_of(self, earlier: State) -> Bool {
   }
 }
 
-// Whether the batch has labels left, and isn't stopped.
+// Whether the batch has labels left, and either has sent one or is free to.
 spec fn State.is_ready(self, name: BatchName) -> Bool {
   @batch_at(name) is some(batch)
     and batch.done + batch.kept < batch.size
-    and batch.stage is not :stopped(_, _)
+    and (batch.stage is :sent(_) or (batch.stage is :waiting and batch.halt is none))
 }
 
 // Whether the batch is ready, and no other that's ready has an earlier turn.

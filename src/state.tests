@@ -147,6 +147,28 @@ test "a used blank can't be taken again or forgotten" {
   }) == freed
 }
 
+const disobeyed = "a hold or a cancel is obeyed, and only changes on request"
+
+test "a batch is only held or released as a technician asked" {
+  expect is_allowed(state => { _ = state.control("p1", :hold) })
+  expect rule_broken([], state => {
+    _ = state.control("p1", :hold)
+    state.note_cause("p1", :control(:release))
+  }) == disobeyed
+
+  expect rule_broken([offer], state => {
+    _ = state.control("p1", :hold)
+    _ = state.hear(evidence)
+  }) == disobeyed
+}
+
+test "a hold can't move a label" {
+  expect rule_broken([offer], state => {
+    _ = state.hear(no_record)
+    _ = state.control("p1", :hold)
+  }) == unfair
+}
+
 test "a report is ignored when no batch is in line" {
   var state = State {}
   expect state.hear(Report { loaded: "A", about: none, printed: none }) is none
@@ -157,6 +179,9 @@ test "only so many batches can be unfinished, but a repeat is still recognized" 
   for i in 0..max_unfinished_batches { _ = state.submit("p{i}", ["N"]) }
   expect state.submit("one-more", ["N"]) fails :full
   expect state.submit("p7", ["N"]) == :repeated
+
+  _ = state.control("p7", :hold)
+  expect state.submit("one-more", ["N"]) fails :full
 
   print_next(edit state, "A")
   expect state.submit("one-more", ["N"]) == :accepted

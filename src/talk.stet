@@ -7,7 +7,7 @@ import server/rules
 import server/saved_state
 import server/store
 import /share/label { BatchName, BlankId, LabelNumber, LabelText }
-import ./batch { Batch, Verdict }
+import ./batch { Batch, Control, Verdict }
 import ./condition { Gauge }
 import ./rejection { Rejection }
 import ./replies
@@ -86,6 +86,7 @@ fn respond(edit connection: listener.Connection, request: Request) -> Text {
     :printer => "OK {Gauge.condition().name}"
     :resolve(name, number, blank, verdict) =>
       "OK {replies.status(name, save_verdict(name, number, blank, verdict))}"
+    :control(name, control) => "OK {replies.status(name, save_control(name, control))}"
   }
 }
 
@@ -111,8 +112,15 @@ fn save_verdict(name: BatchName, number: LabelNumber, blank: BlankId, verdict: V
   })
 }
 
-// Returns the batch once it has finished or stopped, the time is up, or the server is shutting
-// down.
+// Returns the batch once the request is on disk.
+fn save_control(name: BatchName, control: Control) -> Batch {
+  database.change(rules.no_caller(), (state, tx) => {
+    tx.allow_when_full()
+    state.control(name, control)
+  })
+}
+
+// Returns the batch once it has left the line, the time is up, or the server is shutting down.
 fn wait_for_batch(edit connection: listener.Connection, name: BatchName) -> Batch {
   deadline = Clock.monotonic() + max_wait
   loop {
