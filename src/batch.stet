@@ -16,9 +16,10 @@ pub type Stage =
   | waiting                  // It has no blank yet, so it can't have come out.
   | sent(BlankId)            // It may have come out on this blank.
   | stopped(BlankId, Doubt)  // The same, and the printer can't tell.
+  | unprinted(BlankId)       // It was sent for this blank, didn't come out, and has been canceled.
 
 // What a technician has asked to become of a batch. It takes effect once no label is in the way.
-pub type Halt = held
+pub type Halt = held | canceled
 
 pub type Batch {
   pub readonly size: LabelNumber,
@@ -26,7 +27,10 @@ pub type Batch {
   pub readonly kept: Size = 0,  // Those that only a technician has.
   pub readonly stage: Stage = :waiting,
   pub readonly halt: Halt? = none,
-} where done + kept <= size and (done + kept < size or stage is :waiting)
+}
+  where done + kept <= size
+    and (done + kept < size or stage is :waiting)
+    and (stage is not :unprinted(_) or halt == :canceled)
 
 pub Batch is store.Row
 pub Batch is Equal
@@ -42,12 +46,13 @@ pub fn Batch.current(self) -> LabelNumber? {
 }
 
 // The word that a batch's status has for it.
-pub type Standing = queued | stopped | held | finished
+pub type Standing = queued | stopped | held | canceled | finished
 
 pub fn Batch.standing(self) -> Standing {
   if @current() is none { return :finished }
   match (@stage, @halt) {
     (:waiting, none) | (:sent(_), _) => :queued
+    (:unprinted(_), _) | (_, some(:canceled)) => :canceled
     (:stopped(_, _), _) => :stopped
     (:waiting, some(:held)) => :held
   }
@@ -56,11 +61,14 @@ pub fn Batch.standing(self) -> Standing {
 // Whether the spooler can work on it now.
 pub fn Batch.is_ready(self) -> Bool { @standing() is :queued }
 
-// The blank that the current label may have come out on.
+// Whether it may still have labels to print.
+pub fn Batch.is_unfinished(self) -> Bool { @standing() is :queued | :stopped | :held }
+
+// The blank that the current label was sent for.
 pub fn Batch.blank(self) -> BlankId? {
   match @stage {
     :waiting => none
-    :sent(blank) | :stopped(blank, _) => blank
+    :sent(blank) | :stopped(blank, _) | :unprinted(blank) => blank
   }
 }
 
@@ -69,6 +77,7 @@ pub type Step =
   | print(BlankId)  // The current label is to be sent, for this blank.
   | done(BlankId)   // It came out on this blank.
   | stop(Doubt)
+  | canceled  // It didn't come out, and now it won't.
   | out_of_blanks
   | used_blank  // The blank that's loaded has been used before, so nothing is sent.
   | ignored     // The report is about something else, or the batch isn't ready.
@@ -91,14 +100,22 @@ pub fn Batch.hear(edit self, job: Job, report: Report) -> Step {
   claim if result is :print(blank) {
     report.loaded == blank
       and @stage == :sent(blank)
+      and @halt != :canceled
       and ((old @stage is :waiting and @halt is none)
         or (old @stage == :sent(blank) and report.about == blank and report.printed is none))
   }
 
-  // **Unclear evidence stops the batch.** Any report on its blank that isn't one of those two does.
+  // **Canceled takes evidence too.** It's the report on which the label would be sent again.
+  claim (result is :canceled)
+    == (@halt == :canceled
+      and old @stage is :sent(blank)
+      and report == Report { loaded: blank, about: blank, printed: none })
+
+  // **Unclear evidence stops the batch.** Any other report on its blank does.
   claim if old @stage is :sent(blank) and report.about == blank {
-    (result is :print(_)) == (report.loaded == blank and report.printed is none)
-      and (result is :print(_) | :done(_) or (@stage is :stopped(at, _) and at == blank))
+    (result is :print(_) | :canceled) == (report.loaded == blank and report.printed is none)
+      and (result is :print(_) | :canceled | :done(_)
+        or (@stage is :stopped(at, _) and at == blank))
   }
 
   // Nothing that the printer says moves a batch that has stopped.
@@ -119,7 +136,11 @@ pub fn Batch.hear(edit self, job: Job, report: Report) -> Step {
       @done += 1
     }
     :stop(doubt) => @stage = :stopped(blank, doubt)
-    :print(_) | :out_of_blanks | :used_blank | :ignored => {}
+    :print(_) if @halt == :canceled => {
+      @stage = :unprinted(blank)
+      return :canceled
+    }
+    :print(_) | :canceled | :out_of_blanks | :used_blank | :ignored => {}
   }
 
   step
@@ -154,9 +175,13 @@ pub type Verdict =
 
 // Lets a stopped batch go on. The technician has to name the label and the blank that they looked
 // for, so a verdict that's repeated or late isn't taken for one on another blank. Returns false if
-// the batch isn't stopped there.
+// the batch isn't stopped there, or has been canceled.
 pub fn Batch.resolve(edit self, number: LabelNumber, blank: BlankId, verdict: Verdict) -> Bool {
-  claim result == (old @stage is :stopped(at, _) and at == blank and number == old @finished() + 1)
+  claim result
+    == (old @stage is :stopped(at, _)
+      and at == blank
+      and number == old @finished() + 1
+      and @halt != :canceled)
   claim if result { @stage is :waiting } else { self == old self }
 
   // A technician's word never makes a label done.
@@ -164,23 +189,27 @@ pub fn Batch.resolve(edit self, number: LabelNumber, blank: BlankId, verdict: Ve
   claim @kept == old @kept + if result and verdict is :keep { 1 } else { 0 }
 
   :stopped(stopped_at, _) = @stage else return false
-  if stopped_at != blank or @current() != number { return false }
+  if stopped_at != blank or @current() != number or @halt == :canceled { return false }
   @stage = :waiting
   if verdict is :keep { @kept += 1 }
   true
 }
 
-// A technician's request to set a batch aside, or to let it go on.
-pub type Control = hold | release
+// A technician's request to set a batch aside, to let it go on, or to end it for good.
+pub type Control = hold | release | cancel
 
-// A finished batch stays as it is.
-pub fn Batch.control(edit self, control: Control) {
+// A finished batch stays as it is. Returns false if that would undo a cancel.
+pub fn Batch.control(edit self, control: Control) -> Bool {
   // It only records what was asked for. It moves no label, and forgets no blank.
   claim self == Batch { ..old self, halt: @halt }
 
-  if @current() is none { return }
+  if @current() is none { return true }
+  if @halt == :canceled { return control is :cancel }
   @halt = match control {
     :hold => :held
     :release => none
+    :cancel => :canceled
   }
+
+  true
 }

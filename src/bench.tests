@@ -104,6 +104,14 @@ pub fn Printer.count(self, start: Str) -> Int {
 // Lets the spooler's next connection through.
 pub fn Printer.plug_in(self) { listen_at("printer{@connection}", 9100) }
 
+// Breaks the connection, and refuses new ones.
+pub fn Printer.unplug(edit self) {
+  close("printer{@connection + 1}")
+  close("printer{@connection}")
+  @connection += 2
+  @awaiting = none
+}
+
 pub fn with_batches(scene: fn(edit Printer), is_plugged_in: Bool = true) {
   scenarios.run(main.main, settings: helpers.flags("127.0.0.1"), () => {
     var printer = Printer {}

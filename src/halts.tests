@@ -1,6 +1,6 @@
 // Holding, releasing and canceling. Each scene begins with batch a, of three labels, and then b.
 import server/scenarios { power_loss, start, write_bytes }
-import ./bench { Printer, with_batches }
+import ./bench { Line, Printer, saying, with_batches }
 import ./helpers { batch, send }
 
 with scenarios
@@ -102,5 +102,137 @@ test "the blank that was asked for goes to the next batch, if the first is held 
     printer.reply(report)
     printer.work()
     expect printer.heard == ["ASK *", "PRINT R-1 b 1 Q1"]
+  })
+}
+
+// ## CANCEL
+
+test "batches are canceled and held with no printer, and stay so through a restart" {
+  with_batches(is_plugged_in: false, scene: printer => {
+    held = "b held labels=1 done=0 kept=0"
+    for _ in 0..2 {
+      expect ask("CANCEL a") == "OK a canceled labels=3 done=0 kept=0"
+    }
+
+    expect ask("HOLD b") == "OK {held}"
+    restart()
+    printer.plug_in()
+
+    expect ask(batch("a", ["X1:1", "X1:2", "X1:3"])) == "OK repeated 3"
+    expect ask(batch("b", ["Q1"])) == "OK repeated 1"
+    for name in ["a", "b"] { expect ask(batch(name, ["N"])) == "ERR conflict" }
+    expect ask("RELEASE a") == "ERR canceled"
+    for word in ["HOLD", "RELEASE", "CANCEL"] { expect ask("{word} c") == "ERR missing" }
+    expect ask("WAIT b") == "OK {held}"
+    expect ask("BATCHES") == "OK 1\n{held}"
+    expect ask("LABELS a") == "OK 3\n1 canceled * X1:1\n2 canceled * X1:2\n3 canceled * X1:3"
+    expect ask("PRINTER") == "OK idle"
+    expect printer.command() is none
+
+    expect ask("RELEASE b") == "OK b queued labels=1 done=0 kept=0"
+    printer.work()
+    expect ask("LABELS b") == "OK 1\n1 done R-1 Q1"
+    expect ask("CANCEL b") == "OK b finished labels=1 done=1 kept=0"
+  })
+}
+
+// Cancels a while its second label is sent and the printer is gone, and then brings that back.
+fn cancel_in_outage(edit printer: Printer) {
+  pending = "OK a queued labels=3 done=1 kept=0 then=canceled"
+  printer.unplug()
+  expect ask("CANCEL a") == pending
+  restart()
+  expect ask("STATUS a") == pending
+  expect ask("LABELS a") == "OK 3\n1 done R-1 X1:1\n2 sent R-2 X1:2\n3 waiting * X1:3"
+
+  printer.plug_in()
+  expect printer.command() == :ask("R-2")
+  printer.answer([:proper])
+}
+
+test "a label that came out before a cancel is done" {
+  with_batches(printer => {
+    printer.work_until("R-2")
+    _ = printer.act()
+    cancel_in_outage(edit printer)
+    expect ask("WAIT a") == "OK a canceled labels=3 done=2 kept=0"
+    expect ask("LABELS a") == "OK 3\n1 done R-1 X1:1\n2 done R-2 X1:2\n3 canceled * X1:3"
+    printer.work()
+    expect ask("LABELS b") == "OK 1\n1 done R-3 Q1"
+  })
+}
+
+test "one that didn't is canceled, and its blank stays used" {
+  with_batches(printer => {
+    printer.work_until("R-2")
+    cancel_in_outage(edit printer)
+    expect ask("WAIT a") == "OK a canceled labels=3 done=1 kept=0"
+    expect ask("LABELS a") == "OK 3\n1 done R-1 X1:1\n2 canceled R-2 X1:2\n3 canceled * X1:3"
+    printer.answer([:proper])
+    expect ask("PRINTER") == "OK used_blank"
+
+    printer.machine.jam()
+    printer.work()
+    expect ask("LABELS b") == "OK 1\n1 done R-3 Q1"
+    expect printer.count("PRINT R-2") == 0
+  })
+}
+
+test "one that jammed stays unclear, whether the cancel or the stop comes first" {
+  with_batches(printer => {
+    if each(true, false) {
+      printer.work_until("R-2")
+      printer.machine.jam()
+      cancel_in_outage(edit printer)
+      printer.work()
+    } else {
+      jam_second_label(edit printer)
+      expect ask("CANCEL a") == "OK a canceled {jammed}"
+    }
+
+    expect ask("WAIT a") == "OK a canceled {jammed}"
+    expect ask("LABELS a") == "OK 3\n1 done R-1 X1:1\n2 unclear R-2 X1:2\n3 canceled * X1:3"
+    for word in ["KEEP", "REPRINT"] { expect ask("{word} a 2 R-2") == "ERR stale" }
+    expect ask("LABELS b") == "OK 1\n1 done R-3 Q1"
+    expect ask("BATCHES") == "OK 0"
+  })
+}
+
+test "so does one that only gets bad replies" {
+  with_batches(printer => {
+    printer.work_until("R-2")
+    expect ask("CANCEL a") == "OK a queued labels=3 done=1 kept=0 then=canceled"
+    printer.work(about_second: saying("HELLO"))
+    expect ask("WAIT a") == "OK a canceled labels=3 done=1 kept=0 label=2 blank=R-2 why=bad_report"
+    expect printer.count("ASK R-2") == 3
+  })
+}
+
+test "a cancel is the way out for a label that the printer never takes" {
+  with_batches(printer => {
+    printer.work_until("R-2")
+    for _ in 0..4 {
+      printer.answer(saying("HELLO"), obeys: false)
+      printer.answer([:proper])
+    }
+
+    expect ask("HOLD a") == "OK a queued labels=3 done=1 kept=0 then=held"
+    expect ask("CANCEL a") == "OK a queued labels=3 done=1 kept=0 then=canceled"
+    printer.answer(each([Line.proper], saying("HELLO")), obeys: false)
+    printer.answer([:proper])
+    expect ask("LABELS a") == "OK 3\n1 done R-1 X1:1\n2 canceled R-2 X1:2\n3 canceled * X1:3"
+    expect printer.command() == :ask(none)
+  })
+}
+
+test "a batch whose last label comes out is finished, whatever was pending" {
+  with_batches(printer => {
+    finished = "OK a finished labels=3 done=3 kept=0"
+    printer.work_until("R-3")
+    report = printer.act()
+    expect ask("CANCEL a") == "OK a queued labels=3 done=2 kept=0 then=canceled"
+    expect ask("HOLD a") == "ERR canceled"
+    printer.reply(report)
+    for word in ["WAIT", "HOLD", "RELEASE", "CANCEL"] { expect ask("{word} a") == finished }
   })
 }

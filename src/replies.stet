@@ -24,6 +24,7 @@ pub fn labels(state: State, name: BatchName) -> Text {
   }
 
   batch = state.batch(name)
+  waiting: Text = if batch.standing() is :canceled { "canceled *" } else { "waiting *" }
   var lines = List<Text>()
   for index, label in state.labels_of(name) {
     invariant lines.size == index
@@ -35,8 +36,8 @@ pub fn labels(state: State, name: BatchName) -> Text {
     standing = match label.outcome {
       some(:done(blank)) => "done {blank}"
       some(:kept(blank)) => "kept {blank}"
-      none if batch.current() == number => describe(batch.stage)
-      none => describe(:waiting)
+      none if batch.current() == number => describe(batch.stage) else waiting
+      none => waiting
     }
 
     lines.push("{number} {standing} {label.text}")
@@ -50,11 +51,13 @@ pub fn labels(state: State, name: BatchName) -> Text {
   listing(lines)
 }
 
-fn describe(stage: Stage) -> Text {
+// Returns none for a label that hasn't been sent.
+fn describe(stage: Stage) -> Text? {
   match stage {
-    :waiting => "waiting *"
+    :waiting => none
     :sent(blank) => "sent {blank}"
     :stopped(blank, _) => "unclear {blank}"
+    :unprinted(blank) => "canceled {blank}"
   }
 }
 
@@ -78,6 +81,7 @@ spec fn line_for(state: State, name: BatchName, place: Int) -> [u8] {
   word: [u8] = match label.outcome {
     some(:done(_)) => "done"
     some(:kept(_)) => "kept"
+    none if state.is_canceled(Owner { batch: name, number }) => "canceled"
     none if blank is none => "waiting"
     none => if state.stage_of(name) is some(:sent(_)) { "sent" } else { "unclear" }
   }

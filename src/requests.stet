@@ -30,6 +30,7 @@ pub fn read(edit connection: listener.Connection) -> Request {
     ["REPRINT", name, number, blank] => parse_verdict(name, number, blank, :reprint)
     ["HOLD", name] => :control(parse_name(name), :hold)
     ["RELEASE", name] => :control(parse_name(name), :release)
+    ["CANCEL", name] => :control(parse_name(name), :cancel)
     else => fail Rejection.syntax
   }
 }

@@ -120,7 +120,7 @@ pub proof fn no_blank_is_shared(state: State, first: Owner, second: Owner, blank
   claim first == second
 }
 
-// The blank that a label is finished on, or may have come out on.
+// The blank that a label is finished on, or was sent for.
 pub spec fn State.blank_of(self, label: Owner) -> BlankId? {
   if @label_at(label.batch, label.number)?.outcome is some(:done(blank) | :kept(blank)) {
     return blank
@@ -146,6 +146,11 @@ fn vouches(report: Report, job: Job, blank: BlankId) -> Bool {
   report.about == blank and report.printed == job and report.loaded != blank
 }
 
+// Whether the printer says that the blank is unprinted, and still loaded.
+fn is_untouched(report: Report, blank: BlankId) -> Bool {
+  report.about == blank and report.printed is none and report.loaded == blank
+}
+
 // Whether the counts that STATUS shows have moved just as the current label's outcome says.
 fn counts_follow(was: Batch, now: Batch, outcome: Outcome?) -> Bool {
   now.size == was.size
@@ -160,6 +165,8 @@ fn may_move(number: LabelNumber, from: Stage, to: Stage, outcome: Outcome?, caus
     (:sent(blank), :waiting, :report(_)) => outcome == :done(blank)
     (:sent(blank), :stopped(at, _), :report(report)) =>
       at == blank and report.about == blank and outcome is none
+    (:sent(blank), :unprinted(at), :report(report)) =>
+      at == blank and is_untouched(report, blank) and outcome is none
     (:sent(blank), :stopped(at, :bad_report), :bad_replies(about)) =>
       at == blank and about == blank and outcome is none
     (:stopped(blank, _), :waiting, :verdict(named, at, verdict)) =>
@@ -171,7 +178,10 @@ fn may_move(number: LabelNumber, from: Stage, to: Stage, outcome: Outcome?, caus
 
 // Whether the halt is the one that was last asked for, and no label has been begun in spite of it.
 fn keeps_halt(was: Batch, now: Batch, cause: Cause) -> Bool {
+  // A cancel is final, and only leaves a label that was sent to be settled.
+  if was.halt == :canceled { return now.halt == :canceled and was.stage is :sent(_) }
   match cause {
+    :control(:cancel) => now.halt == :canceled
     :control(:hold) => now.halt == :held
     :control(:release) => now.halt is none
     else => now.halt == was.halt and (was.halt is none or was.stage is not :waiting)

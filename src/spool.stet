@@ -126,7 +126,7 @@ fn try_label(edit printer: Link, sent_for: BlankId?, edit bad_asks: Int) -> Cond
   }
 
   match heard.step {
-    :done(_) | :stop(_) => :printing
+    :done(_) | :stop(_) | :canceled => :printing
     :out_of_blanks => :out_of_blanks
     :used_blank => :used_blank
     :print(_) | :ignored => :refusing

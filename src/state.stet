@@ -51,7 +51,7 @@ data EntryIndexes {
 EntryIndexes is store.Indexes<BatchName, Entry> {
   fn add_keys(edit self, _name: BatchName, entry: Entry) {
     if entry.batch.is_ready() { @line.add_unique(entry.turn) }
-    if entry.batch.current() is not none { @unfinished.add_unique(entry.turn) }
+    if entry.batch.is_unfinished() { @unfinished.add_unique(entry.turn) }
     if entry.batch.blank() is some(blank) { @blank.add(blank) }
   }
 }
@@ -168,9 +168,11 @@ pub fn State.resolve(
   blank: BlankId,
   verdict: Verdict,
 ) -> Batch {
-  // A verdict is taken exactly when it names the label and the blank that the batch is stopped at.
+  // A verdict is taken exactly when it names the label and the blank that the batch is stopped at,
+  // unless a cancel has already answered for that stop.
   claim succeeds
     == ((old self).batch_at(name) is some(was)
+      and was.halt != :canceled
       and was.current() == number
       and was.stage is :stopped(at, _)
       and at == blank)
@@ -208,7 +210,7 @@ pub fn State.control(edit self, name: BatchName, control: Control) -> Batch {
 
   before = @batch(name)
   var batch = before
-  batch.control(control)
+  if not batch.control(control) { fail Rejection.canceled }
   if batch != before { @put_batch(name, batch, :control(control)) }
   batch
 }
@@ -296,8 +298,20 @@ pub fn State.hear(edit self, report: Report) -> Heard? {
     }
   }
 
+  // **Canceled takes evidence too.** A label that was sent is saved as canceled exactly when that
+  // was asked for, and the printer says that its blank is unprinted and still loaded.
+  claim if result is some(Heard { job, step }) {
+    if (old self).stage_of(job.batch) is some(:sent(blank))
+        and (old self).halt_of(job.batch) == :canceled
+        and is_untouched(report, blank) {
+      step is :canceled and @stage_of(job.batch) == :unprinted(blank)
+    } else {
+      step is not :canceled
+    }
+  }
+
   // **Any other report on its blank stops the batch.**
-  claim if result is some(Heard { job, step }) and step is not :print(_) | :done(_) {
+  claim if result is some(Heard { job, step }) and step is not :print(_) | :done(_) | :canceled {
     if (old self).stage_of(job.batch) is some(:sent(blank)) and report.about == blank {
       step is :stop(doubt) and @stage_of(job.batch) == :stopped(blank, doubt)
     } else {
@@ -382,11 +396,22 @@ pub spec fn State.label_at(self, name: BatchName, number: LabelNumber) -> Label?
   @labels.row((name, number))
 }
 
+// Whether LABELS shows it as canceled. Its batch's cancel has taken effect, and it's neither
+// finished nor unclear.
+pub spec fn State.is_canceled(self, label: Owner) -> Bool {
+  @batch_at(label.batch) is some(batch) and batch.halt == :canceled and match batch.stage {
+    :waiting | :unprinted(_) => label.number > batch.done + batch.kept
+    :stopped(_, _) => label.number > batch.done + batch.kept + 1
+    :sent(_) => false
+  }
+}
+
 // Whether the report lets the batch's current label be sent for this blank.
 spec fn State.may_print(self, name: BatchName, blank: BlankId, report: Report) -> Bool {
   report.loaded == blank and match @stage_of(name) {
     some(:waiting) => @halt_of(name) is none and @owner_of(blank) is none
-    some(:sent(sent_for)) => sent_for == blank and report.about == blank and report.printed is none
+    some(:sent(sent_for)) =>
+      sent_for == blank and is_untouched(report, blank) and @halt_of(name) != :canceled
     else => false
   }
 }

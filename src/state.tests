@@ -162,6 +162,35 @@ test "a batch is only held or released as a technician asked" {
   }) == disobeyed
 }
 
+test "a cancel can't be undone, and its stop can't be answered for" {
+  var before = State {}
+  _ = before.submit("p1", ["L1"])
+  _ = before.hear(offer)
+  _ = before.hear(no_record)
+  var batch = before.batch("p1")
+  _ = before.control("p1", :cancel)
+
+  var after = copy before, tx = saved_state.fake_tx("", Moment.epoch())
+  if each(true, false) {
+    after.put_batch("p1", batch, :control(:release))
+  } else {
+    expect batch.resolve(1, "B", :reprint) and batch.control(:cancel)
+    after.put_batch("p1", batch, :verdict(1, "B", :reprint))
+  }
+
+  saved_state.run_rules(before, after, edit tx)
+  expect tx.broken_rule.map(rule => "{rule.text()}") == disobeyed
+}
+
+test "a sent label can't be marked canceled unless its blank is unprinted and still loaded" {
+  report = each(no_record, still_loaded, evidence, offer)
+  expect rule_broken([offer], state => {
+    _ = state.control("p1", :cancel)
+    expect state.hear(Report { ..offer, about: "B" })?.step == :canceled
+    state.note_cause("p1", :report(report))
+  }) == unfair
+}
+
 test "a hold can't move a label" {
   expect rule_broken([offer], state => {
     _ = state.hear(no_record)
@@ -185,6 +214,10 @@ test "only so many batches can be unfinished, but a repeat is still recognized" 
 
   print_next(edit state, "A")
   expect state.submit("one-more", ["N"]) == :accepted
+
+  expect state.submit("two-more", ["N"]) fails :full
+  _ = state.control("p7", :cancel)
+  expect state.submit("two-more", ["N"]) == :accepted
 }
 
 test "a stop from before blanks were recorded can be answered after another label takes its blank" {
@@ -228,6 +261,17 @@ test "nor is one that it stopped on, even after a REPRINT" {
   _ = state.hear(no_record)
   state.blanks.remove("B")
   _ = state.resolve("p1", 1, "B", :reprint)
+  expect step_for_offer(edit state, "B") == :used_blank
+}
+
+test "nor is one that it had sent a label for, once that's canceled" {
+  var state = State {}
+  _ = state.submit("p1", ["L1"])
+  _ = state.submit("p2", ["N"])
+  _ = state.hear(offer)
+  state.blanks.remove("B")
+  _ = state.control("p1", :cancel)
+  _ = state.hear(each(no_record, Report { ..offer, about: "B" }))
   expect step_for_offer(edit state, "B") == :used_blank
 }
 
