@@ -1,5 +1,6 @@
 // Holding, releasing and canceling. Each scene begins with batch a, of three labels, and then b.
-import server/scenarios { power_loss, start, write_bytes }
+import server/scenarios { listen_at, power_loss, start, wait, write_bytes }
+import /share/frame { Frame }
 import ./bench { Line, Printer, saying, with_batches }
 import ./helpers { batch, send }
 
@@ -234,5 +235,28 @@ test "a batch whose last label comes out is finished, whatever was pending" {
     expect ask("HOLD a") == "ERR canceled"
     printer.reply(report)
     for word in ["WAIT", "HOLD", "RELEASE", "CANCEL"] { expect ask("{word} a") == finished }
+  })
+}
+
+// ## PRINTER
+
+test "the printer is idle as soon as the line is empty, whatever the spooler was waiting for" {
+  with_batches(is_plugged_in: each(true, false), scene: _ => {
+    wait(each(1s, 20s))
+    expect ask("PRINTER") != "OK idle"
+    expect ask("CANCEL a").starts_with("OK") and ask("HOLD b").starts_with("OK")
+    expect ask("PRINTER") == "OK idle"
+  })
+}
+
+test "it isn't idle after a release, though the last report found the line empty" {
+  with_batches(printer => {
+    report = printer.act()
+    expect ask("CANCEL a").starts_with("OK") and ask("HOLD b").starts_with("OK")
+    _ = write_bytes("printer0", frame.encode(Frame { sequence: 1, message: report.encode() }), 10ms)
+    listen_at("printer1", 9100)
+    expect ask("RELEASE b").starts_with("OK")
+    wait(1s)
+    expect ask("PRINTER") == "OK printing"
   })
 }

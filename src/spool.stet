@@ -98,6 +98,7 @@ fn work_through_queue(
     }
 
     _ = Gauge.set(condition)
+    if condition is :idle { return retries.reset() }
     if condition is :printing { retries.reset() } else if not retries.wait() { return }
   }
 }

@@ -8,7 +8,7 @@ import server/saved_state
 import server/store
 import /share/label { BatchName, BlankId, LabelNumber, LabelText }
 import ./batch { Batch, Control, Verdict }
-import ./condition { Gauge }
+import ./condition { Condition, Gauge }
 import ./rejection { Rejection }
 import ./replies
 import ./requests { Request }
@@ -83,11 +83,16 @@ fn respond(edit connection: listener.Connection, request: Request) -> Text {
     :labels(name) => "OK {store.read_state(database.state(), state => replies.labels(state, name))}"
     :batches => "OK {replies.batches(database.state().unfinished())}"
     :wait(name) => "OK {replies.status(name, wait_for_batch(edit connection, name))}"
-    :printer => "OK {Gauge.condition().name}"
+    :printer => "OK {printer_condition().name}"
     :resolve(name, number, blank, verdict) =>
       "OK {replies.status(name, save_verdict(name, number, blank, verdict))}"
     :control(name, control) => "OK {replies.status(name, save_control(name, control))}"
   }
+}
+
+// A hold or a cancel can empty the line while the spooler is still waiting for the printer.
+fn printer_condition() -> Condition {
+  if database.state().first_in_line() is none { :idle } else { Gauge.condition() }
 }
 
 // Returns once the batch is on disk.
