@@ -15,6 +15,7 @@ type Blank = a | b | c | d
 type Record = this_label | nothing | another_label
 type Garble = malformed | wrong_blank
 type Word = keep | reprint
+type Order = hold | release | cancel
 
 type Action =
   | submit(Name, is_long: Bool)
@@ -22,6 +23,7 @@ type Action =
   | print(Blank, next: Blank?, Record)  // Two reports, which would take a label from start to end.
   | garble(Garble, is_lasting: Bool)    // Bad replies to three ASKs, or else to two.
   | answer(Name, Word, Blank?)          // With no blank, it names the one that the batch has.
+  | order(Name, Order)
 
 type Actions = List<Action> where it.size <= 16
 
@@ -31,6 +33,9 @@ data PlainBatch {
   finished: List<Text> = [],  // "done BLANK" or "kept BLANK"
   blank: Blank? = none,
   doubt: Text? = none,
+  then: Text? = none,  // A hold or a cancel that has yet to take effect.
+  is_held: Bool = false,
+  is_canceled: Bool = false,
 }
 
 // The batches are in the order of their turns.
@@ -40,17 +45,31 @@ fn spelled(blank: Blank?) -> Text { blank?.name else "*" }
 
 fn PlainBatch.number(self) -> Int { @finished.size + 1 }
 fn PlainBatch.is_finished(self) -> Bool { @finished.size == @texts.size }
-fn PlainBatch.is_ready(self) -> Bool { not @is_finished() and @doubt is none }
+fn PlainBatch.is_over(self) -> Bool { @is_finished() or @is_canceled }
+fn PlainBatch.is_ready(self) -> Bool { not @is_over() and not @is_held and @doubt is none }
 fn PlainBatch.job(self) -> Text { "{@name.name} {@number()} {@texts[@finished.size]}" }
 
 fn PlainBatch.status(self) -> Text {
   done = @finished.count(outcome => outcome.starts_with("done"))
   counts = "labels={@texts.size} done={done} kept={@finished.size - done}"
+  if @is_finished() { return "{@name.name} finished {counts}" }
+  if @is_held { return "{@name.name} held {counts}" }
+
+  word = if @is_canceled { "canceled" } else if @doubt is none { "queued" } else { "stopped" }
+  var text = "{@name.name} {word} {counts}"
   if @doubt is some(why) {
-    return "{@name.name} stopped {counts} label={@number()} blank={spelled(@blank)} why={why}"
+    text.add(" label={@number()} blank={spelled(@blank)} why={why}")
   }
 
-  "{@name.name} {if @is_finished() { "finished" } else { "queued" }} {counts}"
+  if @then is some(pending) { text.add(" then={pending}") }
+  text
+}
+
+// Lets a hold or a cancel take effect, if nothing is in its way.
+fn PlainBatch.settle(edit self) {
+  if @then == "held" and @blank is none { @is_held = true }
+  if @then == "canceled" and (@blank is none or @doubt is not none) { @is_canceled = true }
+  if @is_held or @is_canceled { @then = none }
 }
 
 fn PlainBatch.listing(self) -> Text {
@@ -59,7 +78,10 @@ fn PlainBatch.listing(self) -> Text {
     standing: Text = if index < @finished.size {
       @finished[index]
     } else if index == @finished.size and @blank is some(blank) {
-      "{if @doubt is none { "sent" } else { "unclear" }} {blank.name}"
+      word = if @doubt is not none { "unclear" } else if @is_canceled { "canceled" } else { "sent" }
+      "{word} {blank.name}"
+    } else if @is_canceled {
+      "canceled *"
     } else {
       "waiting *"
     }
@@ -117,14 +139,19 @@ fn Plain.report(edit self, loaded: Blank?, record: Record) {
       first.blank = blank
     }
   } else if loaded == first.blank {
-    if record is not :nothing { first.doubt = "still_loaded" }
+    if record is not :nothing {
+      first.doubt = "still_loaded"
+    } else if first.then == "canceled" {
+      first.is_canceled = true
+    }
   } else if record is :this_label {
     first.finished.push("done {spelled(first.blank.take())}")
   } else {
     first.doubt = if record is :nothing { "no_record" } else { "another_label" }
   }
 
-  if first.blank is some(blank) and first.doubt is none {
+  first.settle()
+  if first.blank is some(blank) and first.is_ready() {
     expect sent == framed(2, "PRINT {blank.name} {first.job()}")
   } else {
     expect sent == if @batches.any(each => each.is_ready()) { framed(2, "ASK *") } else { "" }
@@ -147,6 +174,7 @@ fn Plain.garble(edit self, garble: Garble, is_lasting: Bool) {
   }
 
   if is_lasting and first.blank is not none { first.doubt = "bad_report" }
+  first.settle()
 }
 
 fn Plain.answer(edit self, name: Name, word: Word, named: Blank?) {
@@ -154,14 +182,44 @@ fn Plain.answer(edit self, name: Name, word: Word, named: Blank?) {
   var stopped = @batches[at]
   blank = named else stopped.blank else :a
   request = "{word.name.upper_ascii()} {name.name} {stopped.number()} {blank.name}"
-  if stopped.doubt is none or stopped.blank != blank { return expect_reply(request, "ERR stale") }
+  if stopped.doubt is none or stopped.is_canceled or stopped.blank != blank {
+    return expect_reply(request, "ERR stale")
+  }
 
   if word is :keep { stopped.finished.push("kept {blank.name}") }
   stopped.blank = none
   stopped.doubt = none
+  stopped.settle()
   expect_reply(request, "OK {stopped.status()}")
   @batches.remove(at)
-  @batches.push(stopped)
+  @batches.insert(if stopped.is_held { at } else { @batches.size }, stopped)
+}
+
+fn Plain.order(edit self, name: Name, order: Order) {
+  request = "{order.name.upper_ascii()} {name.name}"
+  at = @batches.find_where(each => each.name == name)
+    else return expect_reply(request, "ERR missing")
+  var target = @batches[at]
+  if target.is_finished() { return expect_reply(request, "OK {target.status()}") }
+  if target.is_canceled or target.then == "canceled" {
+    return expect_reply(
+      request,
+      if order is :cancel { "OK {target.status()}" } else { "ERR canceled" },
+    )
+  }
+
+  rejoins = order is :release and target.is_held
+  target.is_held = false
+  target.then = match order {
+    :hold => "held"
+    :release => none
+    :cancel => "canceled"
+  }
+
+  target.settle()
+  expect_reply(request, "OK {target.status()}")
+  @batches.remove(at)
+  @batches.insert(if rejoins { @batches.size } else { at }, target)
 }
 
 fn Plain.expect_listings(self) {
@@ -170,11 +228,12 @@ fn Plain.expect_listings(self) {
     expect_reply("LABELS {each.name.name}", each.listing())
   }
 
-  unfinished = @batches.filter(each => not each.is_finished()).map(each => "\n{each.status()}")
+  unfinished = @batches.filter(each => not each.is_over()).map(each => "\n{each.status()}")
   expect_reply("BATCHES", "OK {unfinished.size}{unfinished.join("")}")
+  if not @batches.any(each => each.is_ready()) { expect_reply("PRINTER", "OK idle") }
 }
 
-test "the spooler agrees with a plain list of batches" (text: LabelText, actions: Actions) {
+fn compare(text: LabelText, actions: [Action]) {
   scenarios.run(main.main, settings: helpers.flags("127.0.0.1"), () => {
     var plain = Plain {}
     plain.submit(:p, [text, "L2"])
@@ -189,9 +248,29 @@ test "the spooler agrees with a plain list of batches" (text: LabelText, actions
         }
         :garble(garble, is_lasting) => plain.garble(garble, is_lasting)
         :answer(name, word, blank) => plain.answer(name, word, blank)
+        :order(name, order) => plain.order(name, order)
       }
 
       plain.expect_listings()
     }
   })
+}
+
+test "the spooler agrees with a plain list of batches" (text: LabelText, actions: Actions) {
+  compare(text, actions)
+}
+
+// Drawn actions seldom meet in this way, so here they're all tried.
+test "it agrees on any two orders for a sent label, however that label is then settled" {
+  sent: List<Action> = [:submit(:q, false), :report(:a, :nothing)]
+  orders: List<Action> = [:order(:p, each(Order.all)), :order(:p, each(Order.all))]
+  ending = each(
+    Action.report(:b, :this_label),
+    :report(:a, :nothing),
+    :report(:b, :nothing),
+    :garble(:malformed, true),
+  )
+
+  after: List<Action> = [:answer(:p, :reprint, none), :order(:p, :release), :report(:c, :nothing)]
+  compare("L1", sent + orders + [ending] + after)
 }
