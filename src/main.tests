@@ -47,6 +47,9 @@ test "a malformed request closes the connection, and nothing of it or after it i
   with_server(() => {
     cases: List<(Text, Text)> = [
       ("HELLO", "syntax"),
+      ("HOLD", "syntax"),
+      ("RELEASE p/1", "syntax"),
+      ("CANCEL p1 p2", "syntax"),
       ("KEEP p1 0 A", "syntax"),
       ("REPRINT p1 1 *", "syntax"),
       ("BATCH p/1\nLABEL N\nEND", "syntax"),
@@ -96,6 +99,23 @@ test "whatever fails, a batch is saved whole or not at all, and an accepted one 
 
     second = send("second", request)
     expect second == "OK repeated 3" or (second == "OK accepted 3" and first != second)
+  })
+}
+
+test "a hold or a cancel gets no OK until it's on disk, and nor does a repeat of it" {
+  with_server(() => {
+    word = each("HOLD", "CANCEL")
+    expect send("ann", batch("p1", ["N"])) == "OK accepted 1"
+    set_disk_fault(:slow(2s))
+    for name in ["ann", "bo"] { expect write_bytes(name, "{word} p1\n", 300ms).bytes() == "" }
+
+    reply = write_bytes("bo", "", 20s).bytes()
+    power_loss()
+    set_disk_fault(:ok)
+    start([])
+    expect reply
+      == "OK p1 {if word == "HOLD" { "held" } else { "canceled" }} labels=1 done=0 kept=0\n"
+    expect write_bytes("after", "STATUS p1\n", 1s).bytes() == reply
   })
 }
 

@@ -25,7 +25,7 @@ fn came_out() -> List<Text> {
   Checkpoint {}.output(on: host("printer")).lines().map(line => copy line)
 }
 
-// Returns the batch's status once it has finished or stopped.
+// Returns the batch's status once it has left the line.
 fn settled(name: Str) -> Text {
   for _ in 0..30 {
     status = write_bytes("waiter", "WAIT {name}\n", 2m).bytes().utf8_lossy().trim_end()
@@ -182,5 +182,75 @@ test "whatever fails, each label comes out once" {
     see_through("p1")
     wait(15s)
     expect_printed_once("p1", ["L1", "L2"])
+  })
+}
+
+// ## Holding and canceling
+
+// How many of the batch's labels may ever come out, by the reply to a HOLD or a CANCEL.
+fn promised(reply: Str) -> Int {
+  done = reply.words().get(4)?.trim_prefix("done=").to_int() else panic("it's a status: {reply}")
+  if reply.contains(" then=") or reply.contains(" label=") { done + 1 } else { done }
+}
+
+// Expects that p1 comes to rest within that promise, and that no label is wrongly called canceled.
+fn expect_halt(reply: Str) {
+  _ = settled("p1")
+  wait(15s)
+  expect came_out().size <= promised(reply)
+  for line in send("auditor", "LABELS p1").lines() {
+    [number, "canceled", ..] = line.words().list() else continue
+    expect not came_out().any(printed => printed.words().get(2) == number)
+  }
+}
+
+test "on a noisy link, holds neither skip nor double a label, and a cancel ends the batch" (
+  seed: u32,
+  pauses: [u8; 3],
+) {
+  with_shop("--noise 30 --seed {seed} --print-time 100ms", () => {
+    texts = ["L1", "L2", "L3", "L4", "L5", "L6"]
+    expect send("ann", batch("p1", texts)) == "OK accepted 6"
+    for index, pause in pauses {
+      wait(Duration.from_ms(pause))
+      expect_halt(send("ann", if index == 2 and seed % 2 == 0 { "CANCEL p1" } else { "HOLD p1" }))
+      _ = send("ann", "RELEASE p1")
+    }
+
+    status = settled("p1")
+    printed = came_out().size
+    expect status.ends_with(" labels=6 done={printed} kept=0")
+    expect came_out().map(line => line.words().get(3)) == texts[..printed].map(text => some(text))
+    if seed % 2 == 1 { expect_printed_once("p1", texts) }
+  })
+}
+
+test "when technicians hold, release and cancel at once, the cancel stands" {
+  with_shop("--print-time 1s", () => {
+    expect send("ann", batch("p1", three)) == "OK accepted 3"
+    wait(1s)
+    words = ["HOLD", "CANCEL", "RELEASE"]
+    replies = simulate(only: [], () => tasks.map(words, word => send(word, "{word} p1")))
+    expect_halt(replies[1])
+    expect settled("p1") == "OK p1 canceled labels=3 done={came_out().size} kept=0"
+  })
+}
+
+test "whatever fails, only the label that was sent comes out after a hold or a cancel" {
+  word = each("HOLD", "CANCEL")
+  with_shop("--print-time 50ms", () => {
+    expect send("ann", batch("p1", three)) == "OK accepted 3"
+    first = simulate(() => {
+      reply = send("first", "{word} p1")
+      wait(1s)
+      reply
+    })
+
+    expect_halt(if first.starts_with("OK") { first } else { send("second", "{word} p1") })
+    if word == "HOLD" {
+      expect send("second", "RELEASE p1").starts_with("OK")
+      see_through("p1")
+      expect_printed_once("p1", three)
+    }
   })
 }

@@ -80,6 +80,39 @@ def largest_batch():
         expect(process.wait(10), 0)
 
 
+def largest_batch_held_and_canceled():
+    texts = [f"{i:05} ".ljust(200, "x") for i in range(10_000)]
+
+    def halt(word, standing):
+        """Returns how many labels are done once that has taken effect."""
+        time.sleep(0.3)
+        [reply] = request(f"{word} big")
+        done = int(reply.split()[4].removeprefix("done="))
+        [status] = request("WAIT big")
+        allowed = [done, done + 1] if " then=" in reply else [done]
+        assert status in [f"OK big {standing} labels=10000 done={n} kept=0" for n in allowed], status
+        return int(status.split()[4].removeprefix("done="))
+
+    with printer("halted.txt", "--print-time", "20ms"):
+        with spooler("halted", "5s"):
+            expect(submit("big", texts), ["OK accepted 10000"])
+            done = halt("HOLD", "held")
+            expect(submit("urgent", ["Q1"]), ["OK accepted 1"])
+            expect_printed_once("urgent", ["Q1"], "halted.txt")
+            expect(request("RELEASE big"), [f"OK big queued labels=10000 done={done} kept=0"])
+            done = halt("CANCEL", "canceled")
+
+        with spooler("halted", "5s"):
+            expect(request("BATCHES"), ["OK 0"])
+            listed = request("LABELS big")
+
+    with open("halted.txt", encoding="utf-8") as file:
+        rows = [line.split(" ", 3) for line in file.read().splitlines()]
+    printed = [f"{number} done {blank} {text}" for blank, name, number, text in rows if name == "big"]
+    canceled = [f"{i + 1} canceled * {texts[i]}" for i in range(done, 10_000)]
+    expect(listed, ["OK 10000", *printed, *canceled])
+
+
 def noise_and_kills():
     names = [f"panel-{i}" for i in range(20)]
     texts = ["PE", "PE", "C1 10µF", " X1:4 ", "END"]
@@ -100,4 +133,5 @@ def noise_and_kills():
 
 
 largest_batch()
+largest_batch_held_and_canceled()
 noise_and_kills()
