@@ -206,6 +206,27 @@ pub fn State.resolve(
 
 // Returns the batch as that leaves it.
 pub fn State.control(edit self, name: BatchName, control: Control) -> Batch {
+  // **A cancel is final.** Only an attempt to undo one is refused, unless the batch has finished.
+  claim match (old self).batch_at(name) {
+    none => fails Rejection.missing
+    some(was) if was.finished() == was.size => succeeds and result == was
+    some(was) if was.halt == :canceled and control is not :cancel => fails Rejection.canceled
+    some(_) => succeeds and is_asked_for(result.halt, control)
+  }
+
+  // **It moves no label, and frees no blank.** A refusal or a repeat changes nothing at all.
+  claim identical(@labels, old @labels) and identical(@blanks, old @blanks)
+  claim if succeeds and (old self).batch_at(name) is some(was) and result != was {
+    result.size == was.size
+      and result.done == was.done
+      and result.kept == was.kept
+      and result.stage == was.stage
+      and @batch_at(name) == result
+      and @batches.differs_only_at(old @batches, name)
+  } else {
+    identical(self, old self)
+  }
+
   claim if (old self).is_valid() { @is_valid() }
 
   before = @batch(name)

@@ -77,6 +77,16 @@ fn respond(edit connection: listener.Connection, request: Request) -> Text {
     request == :resolve(name, number, blank, verdict)
   }
 
+  // A batch is only held, released or canceled on request, and the reply is what was saved.
+  claim before save_control(name, control) { request == :control(name, control) }
+  claim if succeeds and request is :control(name, _) {
+    last save_control returned batch
+      and last replies.status(shown_name, shown) returned status
+      and shown_name == name
+      and shown == batch
+      and result == "OK {status}"
+  }
+
   match request {
     :submit(name, texts) => "OK {save_batch(name, texts).name} {texts.size}"
     :status(name) => "OK {replies.status(name, database.state().batch(name))}"
@@ -119,6 +129,15 @@ fn save_verdict(name: BatchName, number: LabelNumber, blank: BlankId, verdict: V
 
 // Returns the batch once the request is on disk.
 fn save_control(name: BatchName, control: Control) -> Batch {
+  claim if succeeds {
+    any saved_state.Database<State>.change<Batch>(_, _) returned saved { saved == result }
+      and any State.control(_, _, _) returned batch { batch == result }
+  }
+
+  claim before State.control(_, saved_name, saved_control) {
+    saved_name == name and saved_control == control
+  }
+
   database.change(rules.no_caller(), (state, tx) => {
     tx.allow_when_full()
     state.control(name, control)
