@@ -1,5 +1,5 @@
-// A proof that the rules in state.stet and batch.stet print each label of every batch exactly once.
-// No program imports this.
+// A proof that the rules in state.stet and batch.stet print each label of every batch exactly once,
+// or not at all once it's canceled. No program imports this.
 //
 // A Shop has the real State, and around it a model of the spooler's loop, the link, a printer, and
 // a technician who tells the truth. Each method is something that can happen at any time, with any
@@ -8,7 +8,7 @@
 // load a blank that has been printed on, and then prints over what's there.
 import /share/label { BatchName, BlankId, Job, LabelNumber, LabelText }
 import /share/message { Command, Report }
-import ./batch { Verdict }
+import ./batch { Control, Verdict }
 import ./state { Owner, State }
 
 // Someone else's labels, which never pass through the spooler, have this name.
@@ -17,10 +17,14 @@ const stranger: BatchName = "stranger"
 // What a technician found when they looked for a stopped label.
 data Answer { label: Owner, blank: BlankId, verdict: Verdict }
 
+// What the OK to a HOLD or a CANCEL told a technician: only the label that's sent may come out.
+data Promise { sent_for: BlankId?, is_final: Bool }
+
 pub type Shop {
   state: State = State(),
   accepted: Map<BatchName, List<LabelText>> = Map(),  // What technicians were told is saved.
   answers: List<Answer> = [],                         // All that they have ever sent.
+  promises: Map<BatchName, Promise> = Map(),          // Those that no RELEASE has ended.
   frames: List<Command> = [],                         // All that the spooler has ever sent.
   frames_passed: Size = 0,                            // The printer ignores those before this.
   reply: Report? = none,                              // Its reply to the latest that it acted on.
@@ -29,6 +33,8 @@ pub type Shop {
   has_spoiled: Bool = false,       // One of our labels has been printed over with another.
   has_doubled: Bool = false,       // One has been printed over with itself.
   has_forgotten: Bool = false,     // The printer has answered without its record.
+  has_denied: Bool = false,        // It has done so for a printed blank that was loaded.
+  has_overrun: Bool = false,       // A label has come out in spite of a promise.
 }
   claim @state.is_valid() and @state.batch_at(stranger) is none
 
@@ -59,6 +65,14 @@ pub type Shop {
   // again.
   claim not @has_spoiled and (@has_forgotten or not @has_doubled)
 
+  // **After a HOLD or a CANCEL, only the label that was already sent comes out.**
+  claim not @has_overrun
+
+  // **A label that's shown as canceled didn't come out,** with the same exception as above.
+  claim every _, job in @ink {
+    @has_denied or not @state.is_canceled(Owner { batch: job.batch, number: job.number })
+  }
+
   // **Nothing else comes out,** apart from each batch's current label, on the blank that's saved.
   claim every blank, job in @ink {
     if job.batch != stranger { is_saved_on(@state, job, blank) }
@@ -82,6 +96,18 @@ pub type Shop {
   }
   claim if @reply is some(report) and report.printed is none and report.about is some(blank) {
     @has_forgotten or not is_inked(@ink, blank)
+  }
+
+  claim if @reply is some(report) and report.printed is none and report.about is some(blank) {
+    @has_denied or report.loaded != blank or not is_inked(@ink, blank)
+  }
+
+  // The saved data stands behind each promise.
+  claim every name, promise in @promises {
+    @state.batch_at(name) is some(batch)
+      and (batch.current() is none or batch.halt is not none)
+      and (batch.current() is none or not promise.is_final or batch.halt == :canceled)
+      and if batch.stage is :sent(blank) { promise.sent_for == blank }
   }
 
   // An answer stays true however late it is, since nothing more is sent for the blank that it
@@ -172,6 +198,10 @@ pub fn Shop.deliver(edit self, index: Size, next: BlankId?, remembers: Bool) {
       if there == job { @has_doubled = true } else { @has_spoiled = true }
     }
 
+    if @promises.get(job.batch) is some(promise) and promise.sent_for != blank {
+      @has_overrun = true
+    }
+
     @ink[blank] = job
     @loaded = next
   }
@@ -182,6 +212,10 @@ pub fn Shop.deliver(edit self, index: Size, next: BlankId?, remembers: Bool) {
   }
 
   if not remembers { @has_forgotten = true }
+  if not remembers and about is some(blank) and @loaded == blank and @ink.has(blank) {
+    @has_denied = true
+  }
+
   printed: Job? = if remembers and about is some(blank) { @ink.get(blank) } else { none }
   @reply = Report { loaded: @loaded, about, printed }
   @frames_passed = index + 1
@@ -221,4 +255,16 @@ pub fn Shop.inspect(edit self, name: BatchName) {
 pub fn Shop.deliver_answer(edit self, index: Size) {
   Answer { label, blank, verdict } = @answers.get(index) else return
   _ = @state.resolve(label.batch, label.number, blank, verdict) catch _ { return }
+}
+
+// A HOLD, a RELEASE or a CANCEL is saved. The reply may be lost, and then it promises nothing.
+pub fn Shop.control(edit self, name: BatchName, control: Control, hears_reply: Bool) {
+  batch = @state.control(name, control) catch _ { return }
+  was_final = @promises.get(name)?.is_final == true
+  if control is :release {
+    if not was_final { @promises.swap_remove(name) }
+  } else if hears_reply {
+    sent_for: BlankId? = if batch.stage is :sent(blank) { blank } else { none }
+    @promises[name] = Promise { sent_for, is_final: was_final or control is :cancel }
+  }
 }

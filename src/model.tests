@@ -110,3 +110,31 @@ test "a printer that keeps a blank loaded and forgets its label is sent that lab
   shop.round_trip("B")
   expect shop.has_doubled and shop.ink.keys() == ["A"]
 }
+
+test "a held batch finishes the label that was sent, and goes on when it's released" {
+  var shop = shop_with_frame_on_its_way()
+  shop.control("p1", :hold, hears_reply: true)
+  shop.round_trip("B")
+  shop.ask_and_hear(none)
+  expect shop.listing("p1") == "2\n1 done A L1\n2 waiting * L2"
+
+  shop.control("p1", :release, hears_reply: true)
+  shop.ask_and_hear(none)
+  shop.round_trip("C")
+  expect shop.listing("p1") == "2\n1 done A L1\n2 done B L2" and shop.promises.is_empty()
+}
+
+test "a PRINT that arrives after its label was canceled does nothing" {
+  var shop = shop_with_frame_on_its_way()
+  shop.control("p1", :cancel, hears_reply: true)
+  shop.ask_and_hear("A")
+  shop.deliver(1, none, remembers: true)
+  expect shop.listing("p1") == "2\n1 canceled A L1\n2 canceled * L2" and shop.ink.is_empty()
+}
+
+test "a printer that keeps a blank loaded and forgets its label has that label called canceled" {
+  var shop = shop_with_frame_on_its_way()
+  shop.control("p1", :cancel, hears_reply: true)
+  shop.round_trip("A", remembers: false)
+  expect shop.has_denied and shop.listing("p1") == "2\n1 canceled A L1\n2 canceled * L2"
+}
