@@ -11,6 +11,7 @@ A frame is one line of UTF-8, of at most 512 bytes, which ends with a newline:
 CHECKSUM is the CRC-32 (as in zlib) of all that follows the first space, without the newline, as
 eight lower-case hex digits. SEQUENCE counts the spooler's frames from 1 on each connection, and a
 reply has the number of the frame that it answers. Both sides drop a damaged frame without a word.
+To the spooler, a longer line is a broken connection.
 
 ## Messages
 Fields are separated by single spaces. A blank's identifier has 1 to 64 letters, digits, `-`, `_` or
@@ -50,4 +51,4 @@ the spooler waits on for a usable reply until its time is up, and then asks on a
 5. Ignore a frame unless it's newer than each that it has acted on or replied to. A frame is newer
    if its connection was opened later, or on the same connection, if its number is higher. So a
    PRINT that was repeated or held up can't take effect after the printer has said that it didn't
-   print, or after its batch has stopped.
+   print, or after its batch has stopped or its cancel has taken effect.

@@ -9,7 +9,7 @@ sends it. If the acknowledgment is lost, or anything crashes, it asks the printe
 | The printer says that the blank is | The spooler |
 |-|-|
 | printed with this label, and no longer loaded | reports the label done |
-| unprinted, and still loaded next | sends the label again, for the same blank |
+| unprinted, and still loaded next | sends the label again, for the same blank, unless its batch has been canceled |
 | anything else | stops the batch for the technician |
 
 A *bad reply* has the right checksum and number, but its message is malformed or, once a label has
@@ -56,6 +56,7 @@ failure it connects again, with pauses of up to 2 seconds, for as long as it tak
 
 The data folder is the only record of what has been printed. If you restore an older copy, or the
 store's journal is cut short, the labels whose record was lost are printed again, with no warning.
+A hold or a cancel whose record was lost is undone too.
 
 The simulated printer writes a line for each label that comes out. `--noise 20` gives a fifth of its
 frames a random fault of the link, and [faults.stet](src/printer/faults.stet) lists the kinds for
@@ -69,13 +70,16 @@ characters or marks that change the direction of text.
 | Request | Reply |
 |-|-|
 | `BATCH name`, then `LABEL text` for each label, then `END` | `OK accepted n` once it's on disk, or `OK repeated n` if it already was |
-| `STATUS name` | `OK name queued\|stopped\|finished labels=n done=n kept=n` |
-| `WAIT name` | The same, once the batch has stopped or finished, or after a minute |
-| `LABELS name` | `OK n`, then n lines of `number waiting\|sent\|unclear\|done\|kept blank text`, with `*` for no blank |
-| `BATCHES` | `OK n`, then the status of each of the n unfinished batches |
+| `STATUS name` | `OK name queued\|stopped\|held\|canceled\|finished labels=n done=n kept=n` |
+| `WAIT name` | The same, once the batch is no longer `queued`, or after a minute |
+| `LABELS name` | `OK n`, then n lines of `number waiting\|sent\|unclear\|done\|kept\|canceled blank text`, with `*` for no blank |
+| `BATCHES` | `OK n`, then the status of each of the n unfinished batches, which are those that are queued, stopped or held |
 | `PRINTER` | `OK` and `idle`, `printing`, `no_answer`, `bad_report`, `out_of_blanks`, `used_blank`, `refusing` or `storage_failed` |
 | `KEEP name number blank` | The new status. The technician has found the stopped label, and it's good |
 | `REPRINT name number blank` | The new status. The stopped label is missing or spoiled, so it's printed again |
+| `HOLD name` | The new status, once it's on disk. The batch is set aside, and the others pass it |
+| `RELEASE name` | The same. A held batch joins the end of the line, and goes on from its next label |
+| `CANCEL name` | The same. The rest of the batch is never printed |
 
 A stopped batch's status ends with the label's number, the blank to look for, and why it stopped.
 That's `no_record` if the blank has gone and the printer has no record of it, `still_loaded` if it's
@@ -87,12 +91,34 @@ said to be both printed and loaded, `another_label` if something else was printe
 | `syntax`, `text`, `size` | A malformed or overlong line, a bad text, or no labels or too many. The connection is closed, except after an empty batch |
 | `conflict` | That name belongs to a batch with different labels |
 | `missing` | There's no such batch |
-| `stale` | The batch isn't stopped at that label and blank |
+| `stale` | The batch isn't stopped at that label and blank, or has been canceled |
+| `canceled` | A HOLD or a RELEASE came after a CANCEL |
 | `full`, `busy` | 10,000 batches are unfinished, or there are too many connections |
 | `storage` | The disk or the memory failed or is full. A write may still have been saved |
 
 After `ERR storage` or no reply, send the same request again. A KEEP or REPRINT that had already
 taken effect then gets `ERR stale`.
+
+### Holding and canceling
+HOLD, RELEASE and CANCEL need no printer, and repeating one changes nothing. A hold or a cancel
+takes effect at once, except as below. Until it does, the status ends with ` then=held` or
+` then=canceled`, and RELEASE drops such a hold without moving the batch.
+
+| The batch | After HOLD | After CANCEL |
+|-|-|-|
+| has a `sent` label | The label is seen through first, which may send it again or stop the batch | A PRINT that's under way may still come out, but from then on the spooler only asks. The batch stays `queued` until the label is settled |
+| is stopped | It stays stopped, and KEEP or REPRINT then leaves it held | It's canceled at once, and the label stays `unclear` |
+
+After a CANCEL, a sent label is `done` if it came out. It's `canceled` if its blank is unprinted and
+still loaded, and then that blank stays used, so take it out. Whatever would have stopped the batch
+leaves the label `unclear`. The canceled batch's status names it as a stopped one's does, so that
+someone can find it and bin it, and KEEP and REPRINT get `ERR stale`. Waiting labels become
+`canceled *`.
+
+A cancel is final, and replaces any hold. But a batch whose labels are all done or kept is
+`finished`, whatever was pending, and all three requests then just give its status. A held or
+canceled batch keeps its name, and sending it again changes nothing. `PRINTER` says `idle` whenever
+no batch is queued.
 
 ## What's proved
 The proofs trust the toolchain's store to keep what it confirms, and most of them are about calls
@@ -108,15 +134,19 @@ that the blanks in an earlier version's data aren't used again.
 - A label is saved as done exactly when the printer reports that label on the blank that it was sent
   for, and no longer has that blank loaded. A technician's word never makes it done.
 - Unless a technician asks for a reprint, a label is only sent again for the same blank, when the
-  printer says that it's unprinted and still loaded. Any other well-formed report on that blank
-  stops the batch. Only a KEEP or REPRINT that names that label and blank moves it then, and such an
-  answer is taken.
+  printer says that it's unprinted and still loaded. After a CANCEL, that report saves it as
+  canceled instead, and no other does. Any other well-formed report on that blank stops the batch.
+  Only a KEEP or REPRINT that names that label and blank moves the label then, and such an answer is
+  taken exactly if the batch hasn't been canceled.
+- A HOLD, RELEASE or CANCEL only gets `OK` once the store has confirmed it, and moves no label. It's
+  taken for any unfinished batch, except that nothing undoes a cancel. No label is begun for a batch
+  that has a hold or a cancel.
 - No two labels are sent for or reported on the same blank, in one batch or in several, and a
   reprint goes on a new one. A waiting label whose turn has come takes any unused blank.
 - `LABELS` shows each label as it's saved, so a `done` and its blank are what the printer vouched
   for.
-- The data only changes by a batch or an answer that was read from a technician, by the printer's
-  latest report, or by a stop for bad replies.
+- The data only changes by a batch, an answer, a HOLD, a RELEASE or a CANCEL that was read from a
+  technician, by the printer's latest report, or by a stop for bad replies.
 - Such a stop is only made after an ASK about that label's blank has got a bad reply. It finishes no
   label and frees no blank, and the batch then stays stopped like any other.
 
@@ -135,16 +165,20 @@ that the blanks in an earlier version's data aren't used again.
   prints on the blank that's named and loaded.
 
 **What comes out.** Across any number of batches, no accepted batch is lost, no label comes out
-twice or is skipped, and each that's finished is on the blank that's reported for it. That holds
-however frames and technicians' answers are lost, repeated or delayed, and through crashes, repeated
-batches, jams, changed rolls, lost records and bad replies. It's proved of the real state and its
-changes, inside [a model](src/model.stet) of the spooler's loop, a printer, and a technician who's
-right about what came out. That the programs match the model is only tested.
+twice or is skipped, and each that's finished is on the blank that's reported for it. Once a
+CANCEL has got `OK`, no label of that batch comes out but the one that was already sent, and the
+same goes for a HOLD until a RELEASE. A label that `LABELS` shows as `canceled` didn't come out.
+
+That holds however frames and technicians' answers are lost, repeated or delayed, and through holds,
+releases, cancels, crashes, repeated batches, jams, changed rolls, lost records and bad replies.
+It's proved of the real state and its changes, inside [a model](src/model.stet) of the spooler's
+loop, a printer, and a technician who's right about what came out, and so never rejects a copy that
+did. That the programs match the model is only tested.
 
 The model's printer follows PRINTER.md, but it may keep a printed blank loaded or offer it again.
 Even then, no label is printed over with another. The proof stops at these printers:
 - One that has a printed blank loaded and has also lost its record of it. That looks just like a
-  lost PRINT, so the same label is sent for that blank again.
+  lost PRINT, so the same label is sent for that blank again, or after a CANCEL is called canceled.
 - One that gives two blanks the same identifier, reports a label that didn't come out, or acts on a
   frame that's older than one it has replied to, even badly. The saved data still keeps its rules,
   but may not match what came out.
@@ -153,20 +187,21 @@ Even then, no label is printed over with another. The proof stops at these print
 Every change is also checked at run time against [the store's rules](src/safeguards.stet), and it's
 proved that the program's own changes keep them. They refuse one that marks a label done without a
 report that vouches for it, frees a stopped batch without a verdict, skips, rewords or reopens a
-label, miscounts, or takes or frees a used blank. They go by the report, the verdict or the bad
-replies that the change names.
+label, miscounts, takes or frees a used blank, begins a label in spite of a hold or a cancel, or
+undoes a cancel. They go by the report, the request or the bad replies that the change names.
 
 The rest is only tested:
-- reading the technicians' requests, and the wording of the other replies, including which `ERR` or
-  `why` is given
+- reading the technicians' requests, and the wording of the other replies, including which `ERR`,
+  `why` or `then` is given
 - refusing a malformed message whose checksum is right, and lines that are cut short or joined
 - that bad replies stop a batch at exactly the third ASK, so that the others go on, and that a
   usable report is never taken for a bad reply
-- that the batches' turns follow the order of arrival, and the limit on unfinished ones
+- that the batches' turns follow the order of arrival and of release, which ones `BATCHES` lists and
+  the limit counts, and when `WAIT` returns
 - the timeouts and retries, and that printing ever finishes
 - that the data survives a crash
 
-The tests compare the spooler with a plain list of batches under any reports and answers, and under
-any mix of usable, bad, damaged and missing replies. They run both programs together through each of
-the printer's faults, crashes, power failures and bad disks, and run the built programs on the
-largest batch.
+The tests compare the spooler with a plain list of batches under any reports, answers, holds,
+releases and cancels, and under any mix of usable, bad, damaged and missing replies. They run both
+programs together through each of the printer's faults, crashes, power failures and bad disks, and
+run the built programs on the largest batch.
