@@ -20,16 +20,23 @@ None.
 12. A label that's shown as `canceled` didn't come out, apart from a copy that a technician had
     already rejected.
 13. Holding and releasing never skip, double or reorder a batch's labels.
+14. Once RUSH gets `OK` for a queued batch, that batch doesn't wait for the waiting labels of any
+    other, even after a restart. That lasts until it leaves the line or another batch is rushed.
+15. A rush never changes the order of the other batches among themselves.
 
 ## Other rules
-- Anyone who can reach the port may send batches, answer for a stopped one, and hold, release or
-  cancel any. So listen only on the shop's own network.
-- Batches are printed one at a time, in the order that they were accepted. The others pass one that
-  has stopped or is held, and it joins the end of the line when it goes on.
+- Anyone who can reach the port may send batches, answer for a stopped one, and hold, release,
+  cancel or rush any. So listen only on the shop's own network.
+- Batches are printed one at a time, in the order that they were accepted, unless one is rushed. The
+  others pass one that has stopped or is held, and it joins the end of the line when it goes on.
+- A rushed batch does wait for another's `sent` label, though `BATCHES` lists it first at once. That
+  label is seen through as usual, which may send it again, so only one is ever `sent` at a time.
+- A batch that says `queued` and `then=held` can be rushed. It moves to the front and keeps its hold.
+- A RUSH that's refused, or is for a batch that isn't queued, doesn't end another batch's rush.
 - A KEEP or REPRINT that leaves a batch held doesn't move it in `BATCHES`. Only RELEASE does.
 - A label that a technician vouches for is `kept`, which is counted apart from `done`.
 - A hold or cancel waits for a `sent` label to be settled, which takes the printer. Until then the
-  batch is `queued`: it stays first in line, and counts toward the limit.
+  batch is `queued`: it keeps its place, and counts toward the limit.
 - A batch's name is taken for good, and its labels can always be listed. Nothing is ever removed.
 - Two labels may have the same text, and both are printed. Spaces in a text are kept as they are.
 - A printer that's unreachable, out of blanks, offering a used one or refusing doesn't stop a batch,
