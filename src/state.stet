@@ -43,14 +43,15 @@ type Cause =
 pub data Entry { turn: Int, batch: Batch }
 
 data EntryIndexes {
-  line: store.Index<Int>,
+  line: store.Index<(Int, Int)>,
   unfinished: store.Index<Int>,
   blank: store.Index<BlankId>,
 }
 
 EntryIndexes is store.Indexes<BatchName, Entry> {
   fn add_keys(edit self, _name: BatchName, entry: Entry) {
-    if entry.batch.is_ready() { @line.add_unique(entry.turn) }
+    rank = if entry.batch.stage is :sent(_) { 0 } else { 1 }
+    if entry.batch.is_ready() { @line.add_unique((rank, entry.turn)) }
     if entry.batch.is_unfinished() { @unfinished.add_unique(entry.turn) }
     if entry.batch.blank() is some(blank) { @blank.add(blank) }
   }
@@ -262,8 +263,9 @@ fn State.next_turn(edit self) -> Int {
 
 // ## Printing
 
-// A batch whose label is sent stays at the front of the line until `hear` or `give_up` settles it.
-// One whose label is waiting may be taken out of line at any time.
+// A batch whose label is sent comes first, whatever its turn, until `hear` or `give_up` settles it.
+// The printer's next report is about that label, and no other may take its blank. A batch whose
+// label is waiting may be passed, or taken out of line, at any time.
 pub fn State.first_in_line(self) -> Named? {
   claim if result is some(first) {
     @batch_at(first.name) == first.batch and @is_first(first.name)
@@ -451,10 +453,16 @@ spec fn State.is_ready(self, name: BatchName) -> Bool {
     and (batch.stage is :sent(_) or (batch.stage is :waiting and batch.halt is none))
 }
 
-// Whether the batch is ready, and no other that's ready has an earlier turn.
+pub spec fn State.has_sent(self, name: BatchName) -> Bool { @stage_of(name) is some(:sent(_)) }
+
+// Whether the batch is the one to work on. A sent label comes first, and then the earliest turn.
 spec fn State.is_first(self, name: BatchName) -> Bool {
   @is_ready(name) and every other: BatchName {
-    if @is_ready(other) { @turn_of(name) <= @turn_of(other) }
+    if @has_sent(name) != @has_sent(other) {
+      @has_sent(name)
+    } else {
+      not @is_ready(other) or @turn_of(name) <= @turn_of(other)
+    }
   }
 }
 

@@ -203,6 +203,17 @@ test "a report is ignored when no batch is in line" {
   expect state.hear(Report { loaded: "A", about: none, printed: none }) is none
 }
 
+test "a sent label is settled first, even if another batch has an earlier turn" {
+  var state = State {}
+  _ = state.submit("p1", ["L1", "L2", "L3"])
+  _ = state.submit("p2", ["N"])
+  print_next(edit state, "A")
+  _ = state.hear(offer)
+  expect state.batches.update("p2", entry => { entry.turn = 0 })
+  expect state.hear(evidence) == Heard { job: second, step: :done("B") }
+  expect state.first_in_line()?.name == "p2"
+}
+
 test "only so many batches can be unfinished, but a repeat is still recognized" {
   var state = State {}
   for i in 0..max_unfinished_batches { _ = state.submit("p{i}", ["N"]) }
