@@ -195,10 +195,11 @@ pub fn Batch.resolve(edit self, number: LabelNumber, blank: BlankId, verdict: Ve
   true
 }
 
-// A technician's request to set a batch aside, to let it go on, or to end it for good.
-pub type Control = hold | release | cancel
+// A technician's request to set a batch aside, let it go on, end it for good or have it go first.
+pub type Control = hold | release | cancel | rush
 
-// A finished batch stays as it is. Returns false if that would undo a cancel.
+// A finished batch stays as it is. Otherwise, after a cancel, this returns false for all but
+// another. A rush changes nothing here, since a batch doesn't know its place in line.
 pub fn Batch.control(edit self, control: Control) -> Bool {
   // It only records what was asked for. It moves no label, and forgets no blank.
   claim self == Batch { ..old self, halt: @halt }
@@ -209,6 +210,7 @@ pub fn Batch.control(edit self, control: Control) -> Bool {
     :hold => :held
     :release => none
     :cancel => :canceled
+    :rush => @halt
   }
 
   true

@@ -2,7 +2,7 @@
 // It always prints properly, and the scene decides what the real spooler gets to hear of that.
 import codec
 import crc
-import server/scenarios { close, listen_at, write_bytes }
+import server/scenarios { close, listen_at, power_loss, start, write_bytes }
 import /share/frame { Frame }
 import /share/label { BlankId }
 import /share/message { Command, Report }
@@ -110,6 +110,14 @@ pub fn Printer.unplug(edit self) {
   close("printer{@connection}")
   @connection += 2
   @awaiting = none
+}
+
+pub fn ask(request: Str) -> Text { send("ann", request) }
+
+pub fn restart() {
+  power_loss()
+  close("ann")
+  start([])
 }
 
 pub fn with_batches(scene: fn(edit Printer), is_plugged_in: Bool = true) {

@@ -1,18 +1,10 @@
 // Holding, releasing and canceling. Each scene begins with batch a, of three labels, and then b.
-import server/scenarios { listen_at, power_loss, start, wait, write_bytes }
+import server/scenarios { listen_at, wait, write_bytes }
 import /share/frame { Frame }
-import ./bench { Line, Printer, saying, with_batches }
-import ./helpers { batch, send }
+import ./bench { ask, Line, Printer, restart, saying, with_batches }
+import ./helpers { batch }
 
 with scenarios
-
-fn ask(request: Str) -> Text { send("ann", request) }
-
-fn restart() {
-  power_loss()
-  scenarios.close("ann")
-  start([])
-}
 
 // Returns once a has stopped on R-2, and b has finished on R-3.
 fn jam_second_label(edit printer: Printer) {
@@ -234,7 +226,7 @@ test "a batch whose last label comes out is finished, whatever was pending" {
     expect ask("CANCEL a") == "OK a queued labels=3 done=2 kept=0 then=canceled"
     expect ask("HOLD a") == "ERR canceled"
     printer.reply(report)
-    for word in ["WAIT", "HOLD", "RELEASE", "CANCEL"] { expect ask("{word} a") == finished }
+    for word in ["WAIT", "HOLD", "RELEASE", "CANCEL", "RUSH"] { expect ask("{word} a") == finished }
   })
 }
 

@@ -50,6 +50,8 @@ test "a malformed request closes the connection, and nothing of it or after it i
       ("HOLD", "syntax"),
       ("RELEASE p/1", "syntax"),
       ("CANCEL p1 p2", "syntax"),
+      ("RUSH", "syntax"),
+      ("RUSH p1 p2", "syntax"),
       ("KEEP p1 0 A", "syntax"),
       ("REPRINT p1 1 *", "syntax"),
       ("BATCH p/1\nLABEL N\nEND", "syntax"),

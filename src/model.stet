@@ -257,13 +257,13 @@ pub fn Shop.deliver_answer(edit self, index: Size) {
   _ = @state.resolve(label.batch, label.number, blank, verdict) catch _ { return }
 }
 
-// A HOLD, a RELEASE or a CANCEL is saved. The reply may be lost, and then it promises nothing.
+// A HOLD, RELEASE, CANCEL or RUSH is saved. The reply may be lost, and then it promises nothing.
 pub fn Shop.control(edit self, name: BatchName, control: Control, hears_reply: Bool) {
   batch = @state.control(name, control) catch _ { return }
   was_final = @promises.get(name)?.is_final == true
   if control is :release {
     if not was_final { @promises.swap_remove(name) }
-  } else if hears_reply {
+  } else if hears_reply and control is :hold | :cancel {
     sent_for: BlankId? = if batch.stage is :sent(blank) { blank } else { none }
     @promises[name] = Promise { sent_for, is_final: was_final or control is :cancel }
   }

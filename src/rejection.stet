@@ -6,5 +6,5 @@ pub type Rejection =
   | conflict  // Another batch has that name, and different labels.
   | missing   // There's no such batch.
   | stale     // The batch isn't stopped at that label and blank.
-  | canceled  // The batch has been canceled, so it can't be held or released.
+  | canceled  // The batch has been canceled, so it can't be held, released or rushed.
   | full      // Too many batches are unfinished.

@@ -31,6 +31,7 @@ pub fn read(edit connection: listener.Connection) -> Request {
     ["HOLD", name] => :control(parse_name(name), :hold)
     ["RELEASE", name] => :control(parse_name(name), :release)
     ["CANCEL", name] => :control(parse_name(name), :cancel)
+    ["RUSH", name] => :control(parse_name(name), :rush)
     else => fail Rejection.syntax
   }
 }

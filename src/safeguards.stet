@@ -180,14 +180,15 @@ fn may_move(number: LabelNumber, from: Stage, to: Stage, outcome: Outcome?, caus
 fn keeps_halt(was: Batch, now: Batch, cause: Cause) -> Bool {
   // A cancel is final, and only leaves a label that was sent to be settled.
   if was.halt == :canceled { return now.halt == :canceled and was.stage is :sent(_) }
-  if cause is :control(control) { return is_asked_for(now.halt, control) }
+  if cause is :control(control) { return is_asked_for(was.halt, now.halt, control) }
   now.halt == was.halt and (was.halt is none or was.stage is not :waiting)
 }
 
-fn is_asked_for(halt: Halt?, control: Control) -> Bool {
+fn is_asked_for(was: Halt?, now: Halt?, control: Control) -> Bool {
   match control {
-    :hold => halt == :held
-    :release => halt is none
-    :cancel => halt == :canceled
+    :hold => now == :held
+    :release => now is none
+    :cancel => now == :canceled
+    :rush => now == was
   }
 }

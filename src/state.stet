@@ -39,7 +39,7 @@ type Cause =
   | verdict(number: LabelNumber, blank: BlankId, verdict: Verdict)
   | control(Control)
 
-// The batches that are ready are printed in the order of their turns.
+// The batches that are ready are printed in the order of their turns. A rush can make one negative.
 pub data Entry { turn: Int, batch: Batch }
 
 data EntryIndexes {
@@ -207,17 +207,20 @@ pub fn State.resolve(
 
 // Returns the batch as that leaves it.
 pub fn State.control(edit self, name: BatchName, control: Control) -> Batch {
-  // **A cancel is final.** Only an attempt to undo one is refused, unless the batch has finished.
+  // **A cancel is final.** Only another kind of request after one is refused, unless the batch has
+  // finished.
   claim match (old self).batch_at(name) {
     none => fails Rejection.missing
     some(was) if was.finished() == was.size => succeeds and result == was
     some(was) if was.halt == :canceled and control is not :cancel => fails Rejection.canceled
-    some(_) => succeeds and is_asked_for(result.halt, control)
+    some(was) => succeeds and is_asked_for(was.halt, result.halt, control)
   }
 
   // **It moves no label, and frees no blank.** A refusal or a repeat changes nothing at all.
   claim identical(@labels, old @labels) and identical(@blanks, old @blanks)
-  claim if succeeds and (old self).batch_at(name) is some(was) and result != was {
+  claim if succeeds
+      and (old self).batch_at(name) is some(was)
+      and (result != was or (control is :rush and (old self).is_ready(name))) {
     result.size == was.size
       and result.done == was.done
       and result.kept == was.kept
@@ -234,7 +237,17 @@ pub fn State.control(edit self, name: BatchName, control: Control) -> Batch {
   var batch = before
   if not batch.control(control) { fail Rejection.canceled }
   if batch != before { @put_batch(name, batch, :control(control)) }
+  if control is :rush and batch.is_ready() { @move_to_front(name) }
   batch
+}
+
+// It passes the stopped and held batches too, so that BATCHES lists it first.
+fn State.move_to_front(edit self, name: BatchName) {
+  (first, front) = @batches.all_by(it => it.unfinished).limit(1).to_list().first()
+    else panic("a batch that's in line is unfinished")
+  if first == name { return }
+  _ = @batches.update(name, entry => { entry.turn = front.turn - 1 })
+  @note_cause(name, :control(:rush))
 }
 
 // A batch that comes back into line joins its end, so that it doesn't cut into one that's being

@@ -77,7 +77,7 @@ fn respond(edit connection: listener.Connection, request: Request) -> Text {
     request == :resolve(name, number, blank, verdict)
   }
 
-  // A batch is only held, released or canceled on request, and the reply is what was saved.
+  // A batch is only held, released, canceled or rushed on request, and the reply is what was saved.
   claim before save_control(name, control) { request == :control(name, control) }
   claim if succeeds and request is :control(name, _) {
     last save_control returned batch
