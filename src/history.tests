@@ -24,6 +24,7 @@ type Action =
   | garble(Garble, is_lasting: Bool)    // Bad replies to three ASKs, or else to two.
   | answer(Name, Word, Blank?)          // With no blank, it names the one that the batch has.
   | order(Name, Order)
+  | rush(Name)
 
 type Actions = List<Action> where it.size <= 16
 
@@ -118,8 +119,14 @@ fn restart() {
   start([])
 }
 
+// A label that was sent is seen through before any other is begun.
+fn Plain.find_next(self) -> Int? {
+  @batches.find_where(each => each.is_ready() and each.blank is not none)
+    else @batches.find_where(each => each.is_ready())
+}
+
 fn Plain.report(edit self, loaded: Blank?, record: Record) {
-  at = @batches.find_where(each => each.is_ready()) else return
+  at = @find_next() else return
   edit first = @batches[at]
   restart()
   expect exchange("printer", "") == framed(1, "ASK {spelled(first.blank)}")
@@ -159,7 +166,7 @@ fn Plain.report(edit self, loaded: Blank?, record: Record) {
 }
 
 fn Plain.garble(edit self, garble: Garble, is_lasting: Bool) {
-  at = @batches.find_where(each => each.is_ready()) else return
+  at = @find_next() else return
   edit first = @batches[at]
   restart()
 
@@ -222,6 +229,21 @@ fn Plain.order(edit self, name: Name, order: Order) {
   @batches.insert(if rejoins { @batches.size } else { at }, target)
 }
 
+fn Plain.rush(edit self, name: Name) {
+  request = "RUSH {name.name}"
+  at = @batches.find_where(each => each.name == name)
+    else return expect_reply(request, "ERR missing")
+  target = @batches[at]
+  if not target.is_finished() and (target.is_canceled or target.then == "canceled") {
+    return expect_reply(request, "ERR canceled")
+  }
+
+  expect_reply(request, "OK {target.status()}")
+  if not target.is_ready() { return }
+  @batches.remove(at)
+  @batches.insert(0, target)
+}
+
 fn Plain.expect_listings(self) {
   for each in @batches {
     expect_reply("STATUS {each.name.name}", "OK {each.status()}")
@@ -249,6 +271,7 @@ fn compare(text: LabelText, actions: [Action]) {
         :garble(garble, is_lasting) => plain.garble(garble, is_lasting)
         :answer(name, word, blank) => plain.answer(name, word, blank)
         :order(name, order) => plain.order(name, order)
+        :rush(name) => plain.rush(name)
       }
 
       plain.expect_listings()
@@ -260,17 +283,25 @@ test "the spooler agrees with a plain list of batches" (text: LabelText, actions
   compare(text, actions)
 }
 
+// What the printer can make of a label that was sent for blank a.
+const endings: List<Action> = [
+  :report(:b, :this_label),
+  :report(:a, :nothing),
+  :report(:b, :nothing),
+  :garble(:malformed, true),
+]
+
 // Drawn actions seldom meet in this way, so here they're all tried.
 test "it agrees on any two orders for a sent label, however that label is then settled" {
   sent: List<Action> = [:submit(:q, false), :report(:a, :nothing)]
   orders: List<Action> = [:order(:p, each(Order.all)), :order(:p, each(Order.all))]
-  ending = each(
-    Action.report(:b, :this_label),
-    :report(:a, :nothing),
-    :report(:b, :nothing),
-    :garble(:malformed, true),
-  )
-
   after: List<Action> = [:answer(:p, :reprint, none), :order(:p, :release), :report(:c, :nothing)]
-  compare("L1", sent + orders + [ending] + after)
+  compare("L1", sent + orders + [each(endings)] + after)
+}
+
+test "it agrees on a rush past a sent label, whatever is then asked for that label's batch" {
+  rushed: List<Action> = [:submit(:q, false), :submit(:r, true), :report(:a, :nothing), :rush(:r)]
+  request = each(Action.rush(:p), :order(:p, :hold), :order(:p, :release), :order(:p, :cancel))
+  after: List<Action> = [:rush(:q), :answer(:p, :reprint, none), :print(:c, :d, :this_label)]
+  compare("L1", rushed + [request, each(endings)] + after)
 }
