@@ -121,6 +121,21 @@ test "a hold or a cancel gets no OK until it's on disk, and nor does a repeat of
   })
 }
 
+test "nor does a rush, or a repeat of that" {
+  with_server(() => {
+    status = "p2 queued labels=1 done=0 kept=0"
+    for name in ["p1", "p2"] { expect send("ann", batch(name, ["N"])) == "OK accepted 1" }
+    set_disk_fault(:slow(2s))
+    for name in ["ann", "bo"] { expect write_bytes(name, "RUSH p2\n", 300ms).bytes() == "" }
+
+    expect write_bytes("bo", "", 20s).bytes() == "OK {status}\n"
+    power_loss()
+    set_disk_fault(:ok)
+    start([])
+    expect send("after", "BATCHES") == "OK 2\n{status}\np1 queued labels=1 done=0 kept=0"
+  })
+}
+
 test "a printer that can't be reached is reported, and logged once" {
   with_server(() => {
     since = checkpoint()

@@ -254,3 +254,74 @@ test "whatever fails, only the label that was sent comes out after a hold or a c
     }
   })
 }
+
+// ## Rushing
+
+// The batch of each label that has come out.
+fn batches_out() -> List<Text> {
+  came_out().filter_map(line => line.words().get(1).map(name => copy name))
+}
+
+test "on a noisy link, a rushed batch only waits for the label that was sent" (
+  seed: u32,
+  pause: u8,
+) {
+  with_shop("--noise 30 --seed {seed} --print-time 100ms", () => {
+    expect send("ann", batch("p1", three)) == "OK accepted 3"
+    expect send("ann", batch("p2", ["K1", "K2"])) == "OK accepted 2"
+    wait(Duration.from_ms(pause))
+    expect send("ann", "RUSH p2").starts_with("OK p2 ")  // Its turn may have come already.
+    waiting = send("ann", "LABELS p1").count(" waiting ")
+
+    for name in ["p2", "p1"] { expect settled(name).contains(" finished ") }
+    wait(15s)
+    expect batches_out().join("") == "p1".repeat(3 - waiting) + "p2p2" + "p1".repeat(waiting)
+    expect_printed_once("p1", three)
+    expect_printed_once("p2", ["K1", "K2"])
+  })
+}
+
+test "batches that are rushed at once come out whole, as BATCHES then lists them" {
+  with_shop("--print-time 4s", () => {
+    for name in ["p1", "p2", "p3", "p4", "p5"] {
+      expect send("ann", batch(name, ["L1", "L2"])) == "OK accepted 2"
+    }
+
+    wait(100ms)
+    rushed: List<Text> = ["p3", "p4", "p5"]
+    replies = simulate(only: [], () => tasks.map(rushed, name => send(name, "RUSH {name}")))
+    expect replies == rushed.map(name => "OK {name} queued labels=2 done=0 kept=0")
+    listed = send("bo", "BATCHES").lines()[1..].map(line => copy line.cut(' ').0)
+    expect listed[..3].sorted() == rushed and listed[3..] == ["p1", "p2"]
+
+    expect settled("p2") == "OK p2 finished labels=2 done=2 kept=0"
+    expect batches_out().join("") == "p1{listed[..3].map(name => name.repeat(2)).join("")}p1p2p2"
+  })
+}
+
+test "whatever fails, a rush that got OK stands, and each label comes out once" {
+  set_time_limit(120s)
+  with_shop("--print-time 500ms", () => {
+    expect send("ann", batch("p1", ["L1", "L2"])) == "OK accepted 2"
+    expect send("ann", batch("p2", ["N"])) == "OK accepted 1"
+    wait(100ms)
+    reply = simulate(() => {
+      heard = send("first", "RUSH p2\nLABELS p1")
+      wait(500ms)
+      heard
+    })
+
+    // The printer may be killed too, and left off. It then loses its record, which may stop a
+    // batch.
+    wait(1m)
+    if send("bo", "PRINTER") == "OK no_answer" { host("printer").start() }
+    stops = ["p2", "p1"].count(name => settled(name).ends_with(" why=no_record"))
+    if reply.starts_with("OK p2 queued") and reply.ends_with("2 waiting * L2") {
+      expect batches_out() == ["p1", "p2", "p1"] or (stops > 0 and batches_out().size < 3)
+    }
+
+    for name in ["p2", "p1"] { see_through(name) }
+    expect_printed_once("p1", ["L1", "L2"])
+    expect_printed_once("p2", ["N"])
+  })
+}

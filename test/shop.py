@@ -113,6 +113,25 @@ def largest_batch_held_and_canceled():
     expect(listed, ["OK 10000", *printed, *canceled])
 
 
+def rush_in_longest_line():
+    texts = [f"{i:05} ".ljust(200, "x") for i in range(10_000)]
+    names = [f"panel-{i}" for i in range(9_998)]
+
+    with spooler("rushed", "5s"), ThreadPoolExecutor(20) as pool:
+        expect(submit("big", texts), ["OK accepted 10000"])
+        shares = ["\n".join(f"BATCH {name}\nLABEL N\nEND" for name in names[i::20]) for i in range(20)]
+        expect(sum(pool.map(request, shares), []), ["OK accepted 1"] * len(names))
+        expect(submit("urgent", ["K1", "K2"]), ["OK accepted 2"])
+        _, *others, urgent = request("BATCHES")
+        expect(request("RUSH urgent"), ["OK urgent queued labels=2 done=0 kept=0"])
+
+    with spooler("rushed", "5s"):
+        expect(request("BATCHES"), ["OK 10000", urgent, *others])
+        with printer("rushed.txt", "--roll", "R", "--print-time", "500ms"):
+            expect_printed_once("urgent", ["K1", "K2"], "rushed.txt")
+            expect(request("LABELS urgent"), ["OK 2", "1 done R-1 K1", "2 done R-2 K2"])
+
+
 def noise_and_kills():
     names = [f"panel-{i}" for i in range(20)]
     texts = ["PE", "PE", "C1 10µF", " X1:4 ", "END"]
@@ -134,4 +153,5 @@ def noise_and_kills():
 
 largest_batch()
 largest_batch_held_and_canceled()
+rush_in_longest_line()
 noise_and_kills()
