@@ -30,11 +30,13 @@ pub type Shop {
   reply: Report? = none,                              // Its reply to the latest that it acted on.
   loaded: BlankId? = none,
   ink: Map<BlankId, Job> = Map(),  // What has really come out, whatever anyone remembers.
-  has_spoiled: Bool = false,       // One of our labels has been printed over with another.
-  has_doubled: Bool = false,       // One has been printed over with itself.
-  has_forgotten: Bool = false,     // The printer has answered without its record.
-  has_denied: Bool = false,        // It has done so for a printed blank that was loaded.
-  has_overrun: Bool = false,       // A label has come out in spite of a promise.
+  has_spoiled: Bool = false,  // One of our labels has been printed over with another.
+  has_doubled: Bool = false,  // One has been printed over with itself.
+  has_forgotten: Bool = false,  // The printer has answered without its record.
+  has_denied: Bool = false,  // It has done so for a printed blank that was loaded.
+  has_overrun: Bool = false,  // A label has come out in spite of a promise.
+  rushed: BatchName? = none,  // The latest to be rushed while queued, until it leaves the line.
+  has_cut_in: Bool = false,  // Another batch's waiting label has been tried ahead of it.
 }
   claim @state.is_valid() and @state.batch_at(stranger) is none
 
@@ -72,6 +74,17 @@ pub type Shop {
   claim every _, job in @ink {
     @has_denied or not @state.is_canceled(Owner { batch: job.batch, number: job.number })
   }
+
+  // **A rushed batch waits for no other's waiting label,** and so for one label at most.
+  claim not @has_cut_in
+  claim every first: BatchName {
+    every second: BatchName {
+      if @state.has_sent(first) and @state.has_sent(second) { first == second }
+    }
+  }
+
+  // **It stays at the front** until it leaves the line, or another is rushed.
+  claim @state.has_sound_turns() and if @rushed is some(name) { @state.leads(name) }
 
   // **Nothing else comes out,** apart from each batch's current label, on the blank that's saved.
   claim every blank, job in @ink {
@@ -133,6 +146,10 @@ spec fn is_saved_on(state: State, job: Job, blank: BlankId) -> Bool {
     and state.blank_of(Owner { batch: job.batch, number: job.number }) == blank
 }
 
+fn still_in_line(state: State, name: BatchName?) -> BatchName? {
+  if state.is_in_line(try name) { name } else { none }
+}
+
 pub fn Shop.new() -> Shop { Shop {} }
 
 // ## The spooler
@@ -145,8 +162,22 @@ pub fn Shop.ask(edit self, about: BlankId?) { @frames.push(:ask(about)) }
 pub fn Shop.acknowledge(edit self, crashes: Bool) {
   if @frames_passed != @frames.size { return }
   report = @reply else return
+  first = @state.first_in_line()
+  sender: BatchName? = if first?.batch.stage is some(:sent(_)) { first?.name } else { none }
+
+  // A blank that's unused has none of our labels on it.
+  prove every blank, job in @ink {
+    if job.batch != stranger { @state.owner_of(blank) is not none }
+  }
+
   spec before = @state
   heard = @state.hear(report) else return
+  prove if heard.step is :print(blank) { @has_forgotten or not is_inked(@ink, blank) }
+  if @rushed is some(name) and heard.job.batch != name and heard.job.batch != sender {
+    @has_cut_in = true
+  }
+
+  @rushed = still_in_line(@state, @rushed)
 
   // The texts and the blanks that were saved stay as they were, so what came out still matches.
   prove @state.is_valid() and @state.batch_at(stranger) is none
@@ -184,6 +215,7 @@ pub fn Shop.acknowledge(edit self, crashes: Bool) {
 pub fn Shop.give_up(edit self, blank: BlankId) {
   if @frames_passed != @frames.size { return }
   _ = @state.give_up(blank)
+  @rushed = still_in_line(@state, @rushed)
 }
 
 // ## The printer
@@ -237,7 +269,13 @@ pub fn Shop.print_other(edit self, number: LabelNumber, text: LabelText) {
 // They send a batch, which may be one that they've sent before.
 pub fn Shop.submit(edit self, name: BatchName, texts: List<LabelText>) {
   if name == stranger { return }
+  spec before = @state
   _ = @state.submit(name, texts) catch _ { return }
+  prove @state.has_texts(name, texts) by { cases before.batch_at(name) is none }
+  prove every other, saved in @accepted {
+    if other != name { @state.has_texts(other, saved) }
+  }
+
   @accepted[name] = texts
 }
 
@@ -254,12 +292,27 @@ pub fn Shop.inspect(edit self, name: BatchName) {
 // Any answer that was ever sent arrives, for the first time or again.
 pub fn Shop.deliver_answer(edit self, index: Size) {
   Answer { label, blank, verdict } = @answers.get(index) else return
+  spec before = @state
   _ = @state.resolve(label.batch, label.number, blank, verdict) catch _ { return }
+  prove every name: BatchName { @state.batch_at(name)?.size == before.batch_at(name)?.size }
+  prove every name: BatchName {
+    every number: LabelNumber {
+      @state.label_at(name, number)?.text == before.label_at(name, number)?.text
+    }
+  }
+
+  prove every name, texts in @accepted { @state.has_texts(name, texts) }
 }
 
 // A HOLD, RELEASE, CANCEL or RUSH is saved. The reply may be lost, and then it promises nothing.
 pub fn Shop.control(edit self, name: BatchName, control: Control, hears_reply: Bool) {
   batch = @state.control(name, control) catch _ { return }
+  @rushed = if control is :rush and batch.is_ready() {
+    name
+  } else {
+    still_in_line(@state, @rushed)
+  }
+
   was_final = @promises.get(name)?.is_final == true
   if control is :release {
     if not was_final { @promises.swap_remove(name) }

@@ -138,3 +138,16 @@ test "a printer that keeps a blank loaded and forgets its label has that label c
   shop.round_trip("A", remembers: false)
   expect shop.has_denied and shop.listing("p1") == "2\n1 canceled A L1\n2 canceled * L2"
 }
+
+test "a rushed batch follows the label that was sent, and its rush ends when it leaves the line" {
+  var shop = shop_with_frame_on_its_way()
+  shop.submit("p2", ["N"])
+  shop.control("p2", :rush, hears_reply: true)
+  shop.round_trip("B")
+  expect shop.rushed == "p2" and shop.promises.is_empty()
+
+  shop.ask_and_hear(none)
+  shop.round_trip("C")
+  expect shop.listing("p1") == "2\n1 done A L1\n2 waiting * L2"
+  expect shop.listing("p2") == "1\n1 done B N" and shop.rushed is none
+}

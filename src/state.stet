@@ -107,6 +107,12 @@ pub data Named { name: BatchName, batch: Batch }
 
 // Returns the batches that are in line, stopped or held, in the order of their turns.
 pub fn State.unfinished(self) -> List<Named> {
+  claim every name: BatchName {
+    if @leads(name) { result.first()?.name == name }
+  }
+
+  claim every i in 1..result.size { @turn_of(result[i - 1].name) <= @turn_of(result[i].name) }
+
   @batches
     .all_by(it => it.unfinished)
     .to_list()
@@ -148,6 +154,7 @@ pub fn State.submit(edit self, name: BatchName, texts: [LabelText]) -> Submitted
     (succeeds and result is :accepted) or fails Rejection.full
   }
 
+  claim @keeps_lead_of(old self)
   claim if (old self).is_valid() { @is_valid() }
 
   size = LabelNumber.of(texts.size) else fail Rejection.size
@@ -193,6 +200,7 @@ pub fn State.resolve(
   }
 
   claim @keeps_blanks_of(old self)
+  claim @keeps_lead_of(old self)
   claim if (old self).is_valid() { @is_valid() }
 
   var batch = @batch(name)
@@ -231,6 +239,15 @@ pub fn State.control(edit self, name: BatchName, control: Control) -> Batch {
     identical(self, old self)
   }
 
+  // **A rush puts a queued batch ahead of all others,** and changes nothing if it's there already.
+  // The others keep their turns, by the claim above.
+  claim if control is :rush and (old self).leads(name) { identical(self, old self) }
+  claim if succeeds and control is :rush and (old self).is_ready(name) {
+    if (old self).has_sound_turns() { @has_sound_turns() and @leads(name) }
+  } else {
+    @keeps_lead_of(old self)
+  }
+
   claim if (old self).is_valid() { @is_valid() }
 
   before = @batch(name)
@@ -243,6 +260,11 @@ pub fn State.control(edit self, name: BatchName, control: Control) -> Batch {
 
 // It passes the stopped and held batches too, so that BATCHES lists it first.
 fn State.move_to_front(edit self, name: BatchName) {
+  claim if (old self).leads(name) { identical(self, old self) }
+  claim if (old self).is_ready(name) and (old self).has_sound_turns() {
+    @has_sound_turns() and @leads(name)
+  }
+
   (first, front) = @batches.all_by(it => it.unfinished).limit(1).to_list().first()
     else panic("a batch that's in line is unfinished")
   if first == name { return }
@@ -311,6 +333,11 @@ pub fn State.hear(edit self, report: Report) -> Heard? {
     identical(self, old self) and every name: BatchName { not @is_ready(name) }
   }
 
+  claim every name: BatchName {
+    @batch_at(name)?.size == (old self).batch_at(name)?.size
+      and @halt_of(name) == (old self).halt_of(name)
+  }
+
   // **The blank is saved before the label is sent.** It's either unused, or the one that this label
   // was sent for, which the printer says is unprinted.
   claim if result is some(Heard { job, step: :print(blank) }) {
@@ -321,6 +348,10 @@ pub fn State.hear(edit self, report: Report) -> Heard? {
     every blank: BlankId {
       if (old self).may_print(job.batch, blank, report) { step == :print(blank) }
     }
+  }
+
+  claim if result is some(Heard { job, step }) and @stage_of(job.batch) is some(:sent(blank)) {
+    step == :print(blank) or (old self).stage_of(job.batch) == :sent(blank)
   }
 
   // **Done takes evidence.** The label is saved as done on a blank exactly when it was sent for
@@ -356,6 +387,7 @@ pub fn State.hear(edit self, report: Report) -> Heard? {
   }
 
   claim @keeps_blanks_of(old self)
+  claim @keeps_lead_of(old self)
   claim if (old self).is_valid() { @is_valid() }
 
   Named { name, batch: before } = try @first_in_line()
@@ -396,6 +428,7 @@ pub fn State.give_up(edit self, blank: BlankId) -> Owner? {
 
   // **Bad replies finish no label, and free no blank.**
   claim identical(@labels, old @labels) and identical(@blanks, old @blanks)
+  claim @keeps_lead_of(old self)
   claim if (old self).is_valid() { @is_valid() }
 
   Named { name, batch: before } = try @first_in_line()
@@ -480,6 +513,38 @@ spec fn State.is_first(self, name: BatchName) -> Bool {
 }
 
 spec fn State.turn_of(self, name: BatchName) -> Int { @batches.row(name)?.turn else 0 }
+
+spec fn State.is_listed(self, name: BatchName) -> Bool { @batch_at(name)?.is_unfinished() == true }
+
+// Whether the batch is in line, and ahead of every other that BATCHES lists.
+pub spec fn State.leads(self, name: BatchName) -> Bool {
+  @is_ready(name) and every other: BatchName {
+    if other != name and @is_listed(other) { @turn_of(name) < @turn_of(other) }
+  }
+}
+
+// Whether no two listed batches share a turn, and the next to be given comes after them all.
+pub spec fn State.has_sound_turns(self) -> Bool {
+  (every name: BatchName {
+    if @is_listed(name) { @turn_of(name) <= @turns_given }
+  })
+    and every name: BatchName {
+      every other: BatchName {
+        if other != name and @is_listed(name) and @is_listed(other) {
+          @turn_of(name) != @turn_of(other)
+        }
+      }
+    }
+}
+
+// Whether the batch that led still does, unless it has left the line.
+spec fn State.keeps_lead_of(self, earlier: State) -> Bool {
+  if earlier.has_sound_turns() {
+    @has_sound_turns() and every name: BatchName {
+      if earlier.leads(name) and @is_ready(name) { @leads(name) }
+    }
+  }
+}
 
 // Whether the batch has a label for each of its numbers and no others, and just those that are
 // behind its current one are finished.
