@@ -269,9 +269,8 @@ pub fn Shop.print_other(edit self, number: LabelNumber, text: LabelText) {
 // They send a batch, which may be one that they've sent before.
 pub fn Shop.submit(edit self, name: BatchName, texts: List<LabelText>) {
   if name == stranger { return }
-  spec before = @state
   _ = @state.submit(name, texts) catch _ { return }
-  prove @state.has_texts(name, texts) by { cases before.batch_at(name) is none }
+  prove @state.has_texts(name, texts)
   prove every other, saved in @accepted {
     if other != name { @state.has_texts(other, saved) }
   }
