@@ -31,7 +31,8 @@ None.
   others pass one that has stopped or is held, and it joins the end of the line when it goes on.
 - A rushed batch does wait for another's `sent` label, though `BATCHES` lists it first at once. That
   label is seen through as usual, which may send it again, so only one is ever `sent` at a time.
-- A batch that says `queued` and `then=held` can be rushed. It moves to the front and keeps its hold.
+- A batch that says `queued` and `then=held` can be rushed. It moves to the front and keeps its
+  hold.
 - A RUSH that's refused, or is for a batch that isn't queued, doesn't end another batch's rush.
 - A KEEP or REPRINT that leaves a batch held doesn't move it in `BATCHES`. Only RELEASE does.
 - A label that a technician vouches for is `kept`, which is counted apart from `done`.
@@ -43,7 +44,7 @@ None.
   since nothing is unclear. But every batch waits. Printing goes on by itself once it's mended.
 - A label that the printer never takes doesn't stop its batch, even if each PRINT gets a bad reply,
   so long as each ASK says that its blank is unprinted and still loaded. It's sent again, and every
-  batch waits. CANCEL is the way out, and HOLD isn't.
+  batch waits. CANCEL is the way out, and HOLD and RUSH aren't.
 - A line of over 512 bytes from the printer is no frame, and counts as a broken connection. If it
   keeps coming, every batch waits under `no_answer`, and not even CANCEL settles a `sent` label.
 - A message that's missing or isn't UTF-8 is malformed, and a report on `*` for a sent label is

@@ -80,6 +80,7 @@ characters or marks that change the direction of text.
 | `HOLD name` | The new status, once it's on disk. The batch is set aside, and the others pass it |
 | `RELEASE name` | The same. A held batch joins the end of the line, and goes on from its next label |
 | `CANCEL name` | The same. The rest of the batch is never printed |
+| `RUSH name` | The same. A queued batch goes to the front of the line |
 
 A stopped batch's status ends with the label's number, the blank to look for, and why it stopped.
 That's `no_record` if the blank has gone and the printer has no record of it, `still_loaded` if it's
@@ -92,7 +93,7 @@ said to be both printed and loaded, `another_label` if something else was printe
 | `conflict` | That name belongs to a batch with different labels |
 | `missing` | There's no such batch |
 | `stale` | The batch isn't stopped at that label and blank, or has been canceled |
-| `canceled` | A HOLD or a RELEASE came after a CANCEL |
+| `canceled` | A HOLD, a RELEASE or a RUSH came after a CANCEL |
 | `full`, `busy` | 10,000 batches are unfinished, or there are too many connections |
 | `storage` | The disk or the memory failed or is full. A write may still have been saved |
 
@@ -120,6 +121,16 @@ A cancel is final, and replaces any hold. But a batch whose labels are all done 
 canceled batch keeps its name, and sending it again changes nothing. `PRINTER` says `idle` whenever
 no batch is queued.
 
+### Rushing
+RUSH needs no printer either, and repeating it changes nothing. `BATCHES` lists the batch first, and
+the rest in the order that they had, so the latest RUSH goes first. It's printed next, even ahead of
+a batch that's partly printed, which goes on afterward from where it left off. But a label that's
+already `sent` is seen through first.
+
+A rush is one move. If the batch then stops or is held, it joins the end of the line when it goes
+on, and can be rushed again. For a batch that's stopped, held or finished, RUSH just gives the
+status. It never drops a hold, even one that has yet to take effect.
+
 ## What's proved
 The proofs trust the toolchain's store to keep what it confirms, and most of them are about calls
 that return. Those about all of the saved data follow it from an empty folder, so it's only tested
@@ -138,15 +149,17 @@ that the blanks in an earlier version's data aren't used again.
   canceled instead, and no other does. Any other well-formed report on that blank stops the batch.
   Only a KEEP or REPRINT that names that label and blank moves the label then, and such an answer is
   taken exactly if the batch hasn't been canceled.
-- A HOLD, RELEASE or CANCEL only gets `OK` once the store has confirmed it, and moves no label. It's
-  taken for any unfinished batch, except that nothing undoes a cancel. No label is begun for a batch
-  that has a hold or a cancel.
+- A HOLD, RELEASE, CANCEL or RUSH only gets `OK` once the store has confirmed it, and moves no
+  label. It's taken for any unfinished batch, except that only a CANCEL is taken after a cancel. No
+  label is begun for a batch that has a hold or a cancel.
+- A RUSH changes no batch's status and no other batch's turn, so the others keep their order. It
+  changes nothing at all if its batch isn't queued, or is already listed first.
 - No two labels are sent for or reported on the same blank, in one batch or in several, and a
   reprint goes on a new one. A waiting label whose turn has come takes any unused blank.
 - `LABELS` shows each label as it's saved, so a `done` and its blank are what the printer vouched
   for.
-- The data only changes by a batch, an answer, a HOLD, a RELEASE or a CANCEL that was read from a
-  technician, by the printer's latest report, or by a stop for bad replies.
+- The data only changes by a batch, an answer, or a HOLD, RELEASE, CANCEL or RUSH that was read from
+  a technician, by the printer's latest report, or by a stop for bad replies.
 - Such a stop is only made after an ASK about that label's blank has got a bad reply. It finishes no
   label and frees no blank, and the batch then stays stopped like any other.
 
@@ -169,8 +182,14 @@ twice or is skipped, and each that's finished is on the blank that's reported fo
 CANCEL has got `OK`, no label of that batch comes out but the one that was already sent, and the
 same goes for a HOLD until a RELEASE. A label that `LABELS` shows as `canceled` didn't come out.
 
-That holds however frames and technicians' answers are lost, repeated or delayed, and through holds,
-releases, cancels, crashes, repeated batches, jams, changed rolls, lost records and bad replies.
+Once a queued batch is rushed, it's first in the list that `BATCHES` is made from, and no other
+batch's waiting label is tried, until it leaves the line or another is rushed. Only one label is
+ever `sent` at a time, so that's the most that it waits for.
+
+All of that holds however frames and technicians' answers are lost, repeated or delayed, and through
+holds, releases, cancels, rushes, crashes, repeated batches, jams, changed rolls, lost records and
+bad replies.
+
 It's proved of the real state and its changes, inside [a model](src/model.stet) of the spooler's
 loop, a printer, and a technician who's right about what came out, and so never rejects a copy that
 did. That the programs match the model is only tested.
@@ -202,6 +221,6 @@ The rest is only tested:
 - that the data survives a crash
 
 The tests compare the spooler with a plain list of batches under any reports, answers, holds,
-releases and cancels, and under any mix of usable, bad, damaged and missing replies. They run both
-programs together through each of the printer's faults, crashes, power failures and bad disks, and
-run the built programs on the largest batch.
+releases, cancels and rushes, and under any mix of usable, bad, damaged and missing replies. They
+run both programs together through each of the printer's faults, crashes, power failures and bad
+disks, and run the built programs on the largest batch and the longest line.
