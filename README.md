@@ -132,9 +132,10 @@ on, and can be rushed again. For a batch that's stopped, held or finished, RUSH 
 status. It never drops a hold, even one that has yet to take effect.
 
 ## What's proved
-The proofs trust the toolchain's store to keep what it confirms, and most of them are about calls
-that return. Those about all of the saved data follow it from an empty folder, so it's only tested
-that the blanks in an earlier version's data aren't used again.
+The proofs trust the toolchain's store to keep what it confirms, and they don't show that printing
+ever finishes. Most say nothing of a call that hangs or panics. Those about all of the saved data
+start from an empty folder. So for data from an earlier version, rules such as never using a blank
+twice aren't proved.
 
 **The saved data,** whatever the printer and the technicians say ([state.stet](src/state.stet)):
 - A batch is saved whole, with its texts in order, and is only reported as accepted once the store
@@ -163,19 +164,23 @@ that the blanks in an earlier version's data aren't used again.
 - Such a stop is only made after an ASK about that label's blank has got a bad reply. It finishes no
   label and frees no blank, and the batch then stays stopped like any other.
 
-**The link** ([link.stet](src/link.stet), [frame.stet](share/frame.stet)):
+**The link** ([link.stet](src/link.stet), [frame.stet](share/frame.stet)), where an *exchange* is one
+command and the wait for its reply:
 - An exchange sends at most one frame, which has its command and the next number. No frame follows
   an unacknowledged one on the same connection.
 - A frame whose checksum is wrong is refused, and so is a line with any one byte changed. Worse
   damage can get past a CRC-32, about one time in four billion.
 - An exchange only returns the report in a frame that has the right checksum and its own number. A
   command or a report that's spelled as in PRINTER.md is read exactly as it was written.
-- If the command named a blank, the report that's returned is about that blank. So a bad reply never
-  makes a label done, or has it sent again.
+- A bad reply never makes a label done, or has it sent again. That's proved of a report about the
+  wrong blank. Refusing a malformed one is only tested.
 - An exchange only ends as a bad reply if it read a line with the right checksum and its own number.
   So silence, a broken connection, a wrong checksum or a wrong number never stops a batch.
 - The simulated printer's machine ignores just the frames that are repeated or overtaken, and only
   prints on the blank that's named and loaded.
+
+Those proofs start from a line that has been read. Reading it is only tested, and drops a carriage
+return at its end before the checksum is checked. [REVIEWS.md](REVIEWS.md) has a bug with such lines.
 
 **What comes out.** Across any number of batches, no accepted batch is lost, no label comes out
 twice or is skipped, and each that's finished is on the blank that's reported for it. Once a
@@ -184,15 +189,18 @@ same goes for a HOLD until a RELEASE. A label that `LABELS` shows as `canceled` 
 
 Once a queued batch is rushed, it's first in the list that `BATCHES` is made from, and no other
 batch's waiting label is tried, until it leaves the line or another is rushed. Only one label is
-ever `sent` at a time, so that's the most that it waits for.
+ever `sent` at a time, so it waits for one label at most, though there's no limit on how long.
 
-All of that holds however frames and technicians' answers are lost, repeated or delayed, and through
-holds, releases, cancels, rushes, crashes, repeated batches, jams, changed rolls, lost records and
-bad replies.
+All of that holds however frames, KEEPs and REPRINTs are lost, repeated or delayed. It holds through
+holds, releases, cancels, rushes, crashes, repeated batches, jams, changed rolls, bad replies and a
+printer that loses its records.
 
 It's proved of the real state and its changes, inside [a model](src/model.stet) of the spooler's
-loop, a printer, and a technician who's right about what came out, and so never rejects a copy that
-did. That the programs match the model is only tested.
+loop, a printer and a technician. That the programs match the model is only tested. The model takes
+two things for granted:
+- The technician sends KEEP if the label came out, and REPRINT only if it didn't.
+- A reply only arrives on the connection that it was sent on. If a relay repeats one on a later
+  connection, it can pass for a new one, and a label that came out can be shown as `canceled`.
 
 The model's printer follows PRINTER.md, but it may keep a printed blank loaded or offer it again.
 Even then, no label is printed over with another. The proof stops at these printers:
@@ -213,12 +221,12 @@ The rest is only tested:
 - reading the technicians' requests, and the wording of the other replies, including which `ERR`,
   `why` or `then` is given
 - refusing a malformed message whose checksum is right, and lines that are cut short or joined
-- that bad replies stop a batch at exactly the third ASK, so that the others go on, and that a
-  usable report is never taken for a bad reply
+- that bad replies do stop a batch, so that the others go on, and that it's at the third ASK
+- that a usable report is never taken for a bad reply
 - that the batches' turns follow the order of arrival and of release, which ones `BATCHES` lists and
   the limit counts, and when `WAIT` returns
 - the timeouts and retries, and that printing ever finishes
-- that the data survives a crash
+- that the data survives a crash, and that the blanks in an earlier version's data aren't used again
 
 The tests compare the spooler with a plain list of batches under any reports, answers, holds,
 releases, cancels and rushes, and under any mix of usable, bad, damaged and missing replies. They
