@@ -56,3 +56,59 @@ Earlier tickets accepted the rest, and NOTES.md has them. They can still hurt a 
 6. A printer that keeps a printed blank loaded and forgets it printed on that blank eight times in
    five seconds. After a CANCEL, the label was shown as `canceled`.
 7. Anyone who can reach the port can cancel anyone's batch, for good.
+
+## 2027-01-07, of c6a18db
+
+### What was tried
+The code hasn't changed since the review above, so its bug and its questions still stand, and weren't
+tried again. This one looked elsewhere. Nothing here went wrong, except as listed below.
+
+- Data from three earlier versions, with sent and stopped labels, which was then held, canceled,
+  rushed and answered for.
+- Failed and slow writes, a full disk, too few file descriptors, and little memory. Each data file
+  was removed or had a bit changed, including the tables that only appear once there's much data.
+- Three random runs with six technicians at once, through about 245 disk faults and 170 restarts,
+  with jams and bad replies. The 9,600 labels that came out matched what the spooler had said.
+- A history of 384,000 batches, 1,500 callers in WAIT, 100 that don't read their replies, requests
+  that are pipelined or typed slowly, and the limits of one minute and ten.
+- The spooler as its own printer, a printer that echoes, replies a byte at a time, floods of junk,
+  and frames of 512 and 513 bytes. README.md's example, and a slow or empty simulated printer.
+
+### Bugs
+**1. If the next label can't be read from disk, the spooler panics, and does so after each restart.**
+
+- *Input.* With no printer running, send batches `old-0` to `old-11`, each with 10,000 labels of 190
+  random letters, and cancel each. That's enough for the store to write a table. After `old-3`, send
+  `old-3x` (X1:1, X1:2, X1:3), and then `urgent` (Q1). Stop the spooler with SIGTERM. In the data
+  folder's `store/*.table`, find the bytes `X1:1`, which these names put near the middle, and flip
+  the low bit of the `X`. Start the simulated printer, and then the spooler.
+- *Right answer.* No panic, and word that the storage is at fault. Either it stays up, with
+  `PRINTER` saying `storage_failed` and requests that need the label getting `ERR storage`
+  (README.md), or it exits with code 4 for damaged data (src/main.stet). It does the first when a
+  write fails, and the second, naming the file, when the damage is in a part that's read at the
+  start.
+- *What it did.* It said that it was listening, and at once exited with code 101 and
+  `Panic at std/runtime.stet:200 "the task gave up"`. The log named no file, and didn't mention
+  damage. Every restart did the same, so `urgent` never printed and no technician could connect. It
+  also panics if the table is cut short while it's running.
+- *With the printer off,* it stayed up, and `LABELS old-3x` got `ERR storage`. But a HOLD and a
+  CANCEL of that batch each got a reset connection and no reply, so it couldn't be set aside.
+  `RUSH urgent` did get Q1 printed once the printer was back, and then it panicked again. No wrong
+  label came out.
+
+### For the owner to decide
+Each of these was seen.
+
+1. **Must the printer keep a connection open?** PRINTER.md doesn't say so. With a printer that
+   hangs up after each reply, or a link that loses every second frame, nothing ever prints. Each ASK
+   is answered and each PRINT is lost, so the label stays `sent`, and `PRINTER` says `no_answer`.
+2. **Should a loaded blank be used when the same report says that it's printed on?** `ASK *` got
+   `REPORT R-1 R-1 old 1 K9`, for a blank that the spooler had never used. It sent
+   `PRINT R-1 a 1 X1:1`, and called the label done. That printer breaks rule 2 of PRINTER.md, but
+   rule 7 in NOTES.md says that no label is sent for a blank that another may be on.
+3. **Is a text that can't be seen blank?** One of only U+00AD, U+2800, U+3164 or U+FE0F is accepted
+   and printed, so a label with nothing to read on it can be `done`.
+4. **May the simulated printer leave labels out of its output?** README.md says that it writes a line
+   for each. When its output was a pipe that wasn't read for eight seconds, 1,789 of 10,000 lines
+   were lost, though the labels were reported as printed. It warned of that on standard error, and
+   exited with code 101 when it was stopped. A pause of three seconds lost none.
