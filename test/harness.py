@@ -19,9 +19,9 @@ def running(command, **options):
 
 
 @contextlib.contextmanager
-def spooler(data, timeout):
+def spooler(data, timeout, log=None):
     flags = ["--listen", SPOOLER, "--printer", PRINTER, "--data", data, "--timeout", timeout]
-    with running([os.environ["PROGRAM"], *flags], stdout=subprocess.PIPE) as process:
+    with running([os.environ["PROGRAM"], *flags], stdout=subprocess.PIPE, stderr=log) as process:
         assert process.stdout.readline().startswith(b"listening on"), "the spooler didn't start"
         yield process
 
