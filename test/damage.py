@@ -5,6 +5,7 @@ import contextlib
 import glob
 import os
 import random
+import re
 import shutil
 import string
 import subprocess
@@ -38,11 +39,14 @@ def tables(data):
     return glob.glob(f"{data}/store/*.table")
 
 
+def rewrite(path, new):
+    with open(path, "wb") as file:
+        file.write(new)
+
+
 def overwrite(data, old, new):
     [path] = [path for path in tables(data) if old in contents(path)]
-    with open(path, "r+b") as file:
-        file.seek(contents(path).index(old))
-        file.write(new)
+    rewrite(path, contents(path).replace(old, new))
 
 
 def bury(numbers):
@@ -114,6 +118,83 @@ def table_cut_short():
     expect(subprocess.run(process.args, timeout=30).returncode, 4)
 
 
+# These end up finished, stopped, sent, held and waiting, each in its own part of the table.
+BATCHES = {f"old-{i}x": [f"X{i}:1", f"X{i}:2"] for i in range(1, 6)}
+ANSWERS = ["REPRINT old-2x 2 R-4", "KEEP old-3x 1 R-5"]
+REQUESTS = [
+    *ANSWERS,
+    *(f"{word} {name}" for word in ["LABELS", "HOLD", "RELEASE", "RUSH"] for name in BATCHES),
+    *(f"BATCH {name}\nLABEL {one}\nLABEL {two}\nEND" for name, (one, two) in BATCHES.items()),
+]
+
+
+def busy_history():
+    with spooler("busy", "60s") as process:
+        with printer("busy.txt", "--roll", "R", "--fault", "4=jam", "--fault", "5=lose_reply"):
+            for name, texts in BATCHES.items():
+                expect(submit(name, texts), ["OK accepted 2"])
+            eventually(lambda: b"X3:1" in contents("busy.txt"), "the sent label has come out")
+        expect(request("HOLD old-4x"), ["OK old-4x held labels=2 done=0 kept=0"])
+        bury(range(12))
+        stop_with_table(process, "busy")
+
+
+def see_through(name):
+    """Returns the batch's status once it has finished or been canceled."""
+    request(f"RELEASE {name}")
+    [status] = request(f"WAIT {name}")
+    if " stopped " in status:
+        request(next(answer for answer in ANSWERS if name in answer))
+        [status] = request(f"WAIT {name}")
+    return status
+
+
+def survives(table, damaged):
+    """The table is damaged under the running spooler, and mended once it has stopped."""
+    shutil.rmtree("round", ignore_errors=True)
+    shutil.copytree("busy", "round")
+    path = table.replace("busy", "round")
+    cancel = f"CANCEL {rng.choice(list(BATCHES))}"
+    asked = rng.sample([cancel, *REQUESTS], k=len(REQUESTS) + 1)
+
+    with contextlib.ExitStack() as later:
+        with spooler("round", "5s", subprocess.DEVNULL) as process, ThreadPoolExecutor(4) as pool:
+            rewrite(path, damaged)
+            later.enter_context(printer("round.txt", "--roll", "S"))
+            replies = {text: lines[0] for text, lines in zip(asked, pool.map(request, asked))}
+            for text, reply in replies.items():
+                assert re.fullmatch("OK .*|ERR (storage|stale|canceled)", reply), (text, reply)
+            at_rest = [["OK idle"], ["OK storage_failed"]]
+            eventually(lambda: request("PRINTER") in at_rest, "only damage holds up the line")
+            process.terminate()
+            expect(process.wait(10), 0)
+
+        rewrite(path, contents(table))
+        with spooler("round", "5s", subprocess.DEVNULL):
+            for name, texts in BATCHES.items():
+                status = see_through(name)
+                came_out = (contents("busy.txt") + contents("round.txt")).decode().splitlines()
+                printed = [line.split()[3] for line in came_out if line.split()[1] == name]
+                if cancel.endswith(name) and replies[cancel].startswith("OK"):
+                    expect(printed, texts[: len(printed)])
+                else:
+                    expect((status.split()[2], printed), ("finished", texts))
+
+
+def any_damage():
+    """Whichever label or blank is hit, each request gets a reply, and each label comes out once."""
+    [table] = [path for path in tables("busy") if b"X1:1" in contents(path)]
+    whole = contents(table)
+    for place in re.finditer(rb"X\d:\d|R-\d", whole):
+        damaged = bytearray(whole)
+        damaged[place.start()] ^= 1 << rng.randrange(8)
+        survives(table, damaged)
+    for _ in range(3):
+        survives(table, whole[: rng.randrange(len(whole))])
+
+
 long_history()
 damaged_label()
 table_cut_short()
+busy_history()
+any_damage()
