@@ -8,7 +8,7 @@ pub type Condition =
   | out_of_blanks
   | used_blank      // A label may already be on the blank that's loaded.
   | refusing        // The printer answers, but doesn't print.
-  | storage_failed  // Progress can't be saved, so nothing more is sent.
+  | storage_failed  // The data can't be read or saved, so nothing more is sent.
 
 pub shared port Gauge = Latest { condition, set }
 

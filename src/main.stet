@@ -11,13 +11,17 @@ import server/saved_state_disk
 import ./batch { Batch }
 import ./condition { Gauge }
 import ./link { Link }
+import ./saving
 import ./spool
 import ./state { database, State }
 import ./talk
 
+// Every change goes through the function that survives a damaged row.
+claim never uses saved_state.Database.change except [saving.change]
+
 // The saved data only changes by a batch, a verdict, a control, a report or a stop for bad replies,
 // so their claims cover every change.
-claim never uses saved_state.Database.change except [
+claim never uses saving.change except [
   talk.save_batch,
   talk.save_verdict,
   talk.save_control,

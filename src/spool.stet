@@ -5,12 +5,12 @@ import backoff
 import error
 import settings
 import tasks
-import server/rules
 import server/saved_state
 import /share/label { BlankId }
 import /share/message { Command, Report }
 import ./condition { Condition, Gauge }
 import ./link { BadReply, Link }
+import ./saving
 import ./state { database, Heard, State }
 
 const first_retry_delay = 100ms
@@ -143,7 +143,7 @@ fn save_report(report: Report) -> Heard? {
 
   claim before State.hear(_, heard) { heard == report }
 
-  database.change(rules.no_caller(), (state, tx) => {
+  saving.change((state, tx) => {
     tx.allow_when_full()  // Progress may use the room that's held back from new batches.
     heard = state.hear(report)
     if heard is some(Heard { job, step: :stop(doubt) }) {
@@ -160,7 +160,7 @@ fn save_report(report: Report) -> Heard? {
 fn save_stop(blank: BlankId) {
   claim before State.give_up(_, given_up) { given_up == blank }
 
-  database.change(rules.no_caller(), (state, tx) => {
+  saving.change((state, tx) => {
     tx.allow_when_full()
     if state.give_up(blank) is some(label) {
       tx.log_after_commit("batch {label.batch} stopped at label {label.number}: bad_report")

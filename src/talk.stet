@@ -3,7 +3,6 @@
 import error
 import net
 import server/listener
-import server/rules
 import server/saved_state
 import server/store
 import /share/label { BatchName, BlankId, LabelNumber, LabelText }
@@ -12,6 +11,7 @@ import ./condition { Condition, Gauge }
 import ./rejection { Rejection }
 import ./replies
 import ./requests { Request }
+import ./saving
 import ./state { database, State, Submitted }
 
 // WAIT replies after this long at the latest, so a client that has gone doesn't keep its place.
@@ -116,12 +116,12 @@ fn save_batch(name: BatchName, texts: [LabelText]) -> Submitted {
     saved_name == name and saved_texts == texts
   }
 
-  database.change(rules.no_caller(), (state, _) => state.submit(name, texts))
+  saving.change((state, _) => state.submit(name, texts))
 }
 
 // Returns the batch once the verdict is on disk.
 fn save_verdict(name: BatchName, number: LabelNumber, blank: BlankId, verdict: Verdict) -> Batch {
-  database.change(rules.no_caller(), (state, tx) => {
+  saving.change((state, tx) => {
     tx.allow_when_full()
     state.resolve(name, number, blank, verdict)
   })
@@ -138,7 +138,7 @@ fn save_control(name: BatchName, control: Control) -> Batch {
     saved_name == name and saved_control == control
   }
 
-  database.change(rules.no_caller(), (state, tx) => {
+  saving.change((state, tx) => {
     tx.allow_when_full()
     state.control(name, control)
   })

@@ -1,0 +1,15 @@
+// The one way to change the saved data.
+import error
+import tasks
+import server/rules
+import server/saved_state
+import ./state { database, State }
+
+// Runs `f` as one change, and returns its result once that's on disk. If a change meets a damaged
+// row, the store stops its task instead of failing. So each change gets a task of its own.
+pub fn change<T: Copy + Owned, E: Copy + Owned>(f: saved_state.Edit<State, T, E>) -> T {
+  tasks.isolated(() => database.change(rules.no_caller(), f)) catch tasks.StopReport(stop) {
+    if stop.code == "damaged_row" { fail error.failed("saved data is damaged", :damaged, :store) }
+    fail error.outcome_unknown(error.any_text("a change was stopped: {stop}"), :other, :store)
+  }
+}
