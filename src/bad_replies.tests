@@ -2,7 +2,7 @@
 import server/scenarios { power_loss, set_disk_fault, start }
 import /share/label { BatchName, BlankId, Job }
 import /share/message { Command }
-import ./bench { Line, Printer, saying, with_batches }
+import ./bench { Line, Printer, saying, unsummed, with_batches }
 import ./helpers { send }
 
 with scenarios
@@ -154,6 +154,42 @@ test "a stop that can't be saved is tried again" {
     printer.answer(saying("HELLO"))
     expect_stop()
   })
+}
+
+// ## Lines that are nearly right
+
+const second_is_printed = "REPORT R-3 R-2 a 2 X1:2"
+
+// Every command about R-2 gets this message, which is a bad reply.
+fn expect_stop_for(message: Str) {
+  with_batches(printer => {
+    printer.work(about_second: saying(message))
+    expect printer.count("PRINT R-2") == 1 and printer.count("ASK R-2") == 3
+    expect_stop()
+    expect send("ann", "LABELS b") == "OK 1\n1 done R-3 Q1"
+  })
+}
+
+// The PRINT for R-2 and five ASKs get these lines, which count for nothing.
+fn expect_no_effect(lines: [Line]) {
+  with_batches(printer => {
+    printer.work_until("R-2")
+    for _ in 0..6 {
+      printer.answer(lines)
+      expect send("ann", "LABELS a") == "OK 3\n1 done R-1 X1:1\n2 sent R-2 X1:2\n3 waiting * X1:3"
+      expect send("ann", "PRINTER") == "OK no_answer"
+    }
+
+    expect_finish(edit printer)
+  })
+}
+
+test "a message that ends in a carriage return is a bad reply" {
+  expect_stop_for("{each(foreign_job, second_is_printed)}\r")
+}
+
+test "a frame whose checksum leaves out its carriage return is damaged" {
+  expect_no_effect(unsummed(second_is_printed, "\r"))
 }
 
 // ## Any mix of replies

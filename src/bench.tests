@@ -14,13 +14,18 @@ import ./printer/machine { Machine, Stamp }
 pub type Line =
   | proper
   | saying(List<u8>)  // This message, with the right checksum and number.
-  | about(BlankId?)   // The proper report, but for the blank that it names.
+  | about(BlankId?)  // The proper report, but for the blank that it names.
+  | unsummed(message: List<u8>, left_out: List<u8>)  // The checksum stops after the message.
   | no_message
   | wrong_checksum
   | wrong_number
   | hang_up
 
 pub fn saying(message: [u8]) -> List<Line> { [:saying(copy message)] }
+
+pub fn unsummed(message: [u8], left_out: [u8]) -> List<Line> {
+  [:unsummed(copy message, copy left_out)]
+}
 
 pub data Printer {
   machine: Machine = Machine("R", 100),
@@ -29,8 +34,8 @@ pub data Printer {
   heard: List<Text> = [],   // The commands that have been acted on.
 }
 
-fn checked(body: [u8]) -> List<u8> {
-  concat([codec.hex(crc.crc32(0, body).be_bytes()), " ", body, "\n"])
+fn checked(body: [u8], left_out: [u8] = []) -> List<u8> {
+  concat([codec.hex(crc.crc32(0, body).be_bytes()), " ", body, left_out, "\n"])
 }
 
 // Sends the bytes, and waits for the next frame, on this connection or a new one.
@@ -71,6 +76,7 @@ pub fn Printer.reply(edit self, report: Report, lines: [Line] = [:proper]) {
   bytes = lines.flat_map(line => match line {
     :proper => checked("{sequence} {report.encode()}")
     :saying(text) => checked(concat(["{sequence} ", text]))
+    :unsummed(text, left_out) => checked(concat(["{sequence} ", text]), left_out)
     :wrong_checksum => checked("{sequence} {report.encode()}").replace("REPORT", "RAPORT")
     :about(about) => checked("{sequence} {Report { ..report, about }.encode()}")
     :no_message => checked("{sequence}")

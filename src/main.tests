@@ -75,6 +75,13 @@ test "a malformed request closes the connection, and nothing of it or after it i
   })
 }
 
+test "a technician's lines may end in CRLF" {
+  with_server(() => {
+    expect send("ann", "BATCH p1\r\nLABEL N\r\nEND\r") == "OK accepted 1"
+    expect write_bytes("ann", "LABELS p1\r\n", 1s).bytes() == "OK 1\n1 waiting * N\n"
+  })
+}
+
 test "a batch that's cut off before its END is dropped" {
   with_server(() => {
     expect send("ann", "BATCH p1\nLABEL N") == ""

@@ -21,6 +21,7 @@ test "a label comes out once, however its frame is damaged or repeated" {
     print = framed(2, "PRINT R-1 p1 1 X1:1")
     expect send("link", framed(1, "ASK *")) == framed(1, "REPORT R-1 *")
     expect send("link", print.replace("X1:1", "X1:7")) == ""
+    expect send("link", print.replace("\n", "\r\n")) == ""
     expect send("link", "{"x".repeat(600)}\n") == ""
     expect send("link", print + print) == framed(2, "REPORT R-2 R-1 p1 1 X1:1")
     expect since.output() == "R-1 p1 1 X1:1\n"
