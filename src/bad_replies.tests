@@ -192,6 +192,27 @@ test "a frame whose checksum leaves out its carriage return is damaged" {
   expect_no_effect(unsummed(second_is_printed, "\r"))
 }
 
+const no_blanks = "REPORT * * other 1 K9"
+
+// What PRINTER says after this reply to `ASK *`. While the printer has no blanks, that tells a
+// usable report from a bad reply, and both from a line that's neither.
+fn condition_after(edit printer: Printer, lines: [Line]) -> Text {
+  printer.answer(lines)
+  send("ann", "PRINTER").trim_prefix("OK ")
+}
+
+test "whatever byte ends a line, it's a reply just if the checksum covers it" {
+  with_batches(printer => {
+    for byte in 0..=255 {
+      if byte == '\n' { continue }
+      last = [u8(byte)]
+      expected = if ' ' <= byte <= '~' { "out_of_blanks" } else { "bad_report" }
+      expect condition_after(edit printer, saying(concat([no_blanks, last]))) == expected
+      expect condition_after(edit printer, unsummed(no_blanks, last)) == "no_answer"
+    }
+  })
+}
+
 // ## Any mix of replies
 
 type Kind =

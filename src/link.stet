@@ -34,12 +34,13 @@ pub fn Link.exchange(edit self, command: Command) -> Report {
     bytes == frame.line_for(frame.body_for(old @sequence + 1, message.command_text(command))) + "\n"
   }
 
-  // It only returns the report in a line that it has just read, which acknowledges that frame.
+  // It only returns the report in a line that it has just read, which acknowledges that frame. A
+  // line is every byte up to its newline.
   claim @sequence == old @sequence + 1
   claim if succeeds {
     net.Conn.add returned _
       and last acknowledgment(line, sequence, _) returned some(report)
-      and line == @lines.line()
+      and line + "\n" == @lines.line_with_ending()
       and sequence == @sequence
       and report == result
   }
@@ -55,7 +56,7 @@ pub fn Link.exchange(edit self, command: Command) -> Report {
   }
 
   claim before frame.sequence_of(heard) {
-    last net.Conn.next_line(_, lines, _) returned true and heard == lines.line()
+    last net.Conn.next_line(_, lines, _) returned true and heard + "\n" == lines.line_with_ending()
   }
 
   var has_replied = false
