@@ -65,8 +65,10 @@ pub fn Link.exchange(edit self, command: Command) -> Report {
   tasks.limit_waits(@timeout, () => {
     @socket.add(line)
     while @socket.next_line(edit @lines) {
-      if acknowledgment(@lines.line(), @sequence, command.blank()) is some(report) { return report }
-      if frame.sequence_of(@lines.line()) == @sequence { has_replied = true }
+      // A carriage return is part of the frame, and `line()` would drop it.
+      heard = @lines.line_with_ending().strip_suffix("\n") else break
+      if acknowledgment(heard, @sequence, command.blank()) is some(report) { return report }
+      if frame.sequence_of(heard) == @sequence { has_replied = true }
     }
 
     fail error.other("the printer closed the connection")
