@@ -192,6 +192,19 @@ test "a frame whose checksum leaves out its carriage return is damaged" {
   expect_no_effect(unsummed(second_is_printed, "\r"))
 }
 
+// A report on R-2 whose line has this size, in a frame whose number has one digit.
+fn long_report(size: Int) -> Text {
+  "REPORT R-3 R-2 other 1 ".pad_end(size - "checksum 1 \n".size, 'x')
+}
+
+test "a line that's too long for a frame is a bad reply, up to 65,536 bytes" {
+  expect_stop_for(long_report(each(513, 635, 65_536)))
+}
+
+test "it's dropped if its checksum is wrong, and a longer one is a broken connection" {
+  expect_no_effect(each(unsummed(long_report(634), "x"), saying(long_report(65_537))))
+}
+
 const no_blanks = "REPORT * * other 1 K9"
 
 // What PRINTER says after this reply to `ASK *`. While the printer has no blanks, that tells a
