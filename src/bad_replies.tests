@@ -226,6 +226,40 @@ test "whatever byte ends a line, it's a reply just if the checksum covers it" {
   })
 }
 
+type LineSize = Int where 40 <= it <= 70_000
+
+// Zeros before the label's number make the line as long as need be, and change nothing else.
+fn expect_judged_by_size(size: LineSize) {
+  with_batches(printer => {
+    zeros = "0".repeat(size - "checksum 1 {no_blanks}\n".size)
+    message = no_blanks.replace(" 1 ", " {zeros}1 ")
+    expect condition_after(edit printer, unsummed(message.trim_suffix("9"), "9")) == "no_answer"
+    expect condition_after(edit printer, saying(message)) == match size {
+      0..=512 => "out_of_blanks"
+      513..=65_536 => "bad_report"
+      else => "no_answer"
+    }
+  })
+}
+
+test "whatever a line says, it's only usable up to 512 bytes, and only a reply up to 65,536" (
+  size: LineSize,
+) {
+  expect_judged_by_size(size)
+}
+
+test "those limits are exact" { expect_judged_by_size(each(512, 513, 65_536, 65_537)) }
+
+test "a long line that's damaged or bad doesn't hide the report that follows it" {
+  with_batches(printer => {
+    long = long_report(each(513, 65_535))
+    printer.work_until("R-2")
+    printer.answer(each(unsummed(long, "x"), saying(long)) + [:proper])
+    expect printer.count("ASK R-2") == 0 and printer.command() == Command.ask(none)
+    expect_finish(edit printer)
+  })
+}
+
 // ## Any mix of replies
 
 type Kind =

@@ -55,6 +55,13 @@ pub fn Link.exchange(edit self, command: Command) -> Report {
       and every acknowledgment(_, _, _) returned report { report is none }
   }
 
+  // **No reply is taken for silence,** and none that's too long for a frame is acted on.
+  claim if fails error.Error { .. } {
+    every frame.sequence_of(_) returned number { number != @sequence }
+  }
+
+  claim every acknowledgment(line, _, _) returned report { line.size < 512 or report is none }
+
   claim before frame.sequence_of(heard) {
     last net.Conn.next_line(_, lines, _) returned true and heard + "\n" == lines.line_with_ending()
   }
