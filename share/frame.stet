@@ -3,7 +3,7 @@
 import codec
 import crc
 
-// This is more than the longest message needs.
+// This counts the newline, and is more than the longest message needs.
 pub const max_line_size = 512
 
 // A reply carries the sequence number of the frame that it answers.

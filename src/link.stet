@@ -8,6 +8,9 @@ import /share/frame { Frame }
 import /share/label { BlankId }
 import /share/message { Command, Report }
 
+// A line that's too long for a frame can still be a bad reply, up to this size with its newline.
+const max_reply_size = 65_536
+
 pub unique type Link {
   socket: net.Conn,
   lines: streams.LineReader,
@@ -15,13 +18,13 @@ pub unique type Link {
   sequence: Int = 0,  // The number of the latest frame that was sent.
 }
 
-// The printer replied to a frame, but only with messages that are malformed or about the wrong
-// blank.
+// The printer replied to a frame, but only with messages that are malformed, too long or about the
+// wrong blank.
 pub data BadReply {}
 
 pub fn connect(printer: settings.Peer, timeout: Duration) -> Link {
   socket = tasks.limit_waits(timeout, () => net.connect(printer.host, printer.port))
-  Link { socket, lines: streams.LineReader.new_fail_fast(frame.max_line_size), timeout }
+  Link { socket, lines: streams.LineReader.new_fail_fast(max_reply_size), timeout }
 }
 
 // Sends one frame, and waits for its acknowledgment. If this fails, the printer may or may not have
@@ -88,7 +91,8 @@ pub fn Link.exchange(edit self, command: Command) -> Report {
 // Returns none for a line that's damaged, answers some other frame or is a bad reply. If the frame
 // named no blank, a report about any will do.
 fn acknowledgment(line: [u8], sequence: Int, blank: BlankId?) -> Report? {
-  claim if frame.decode(line) is some(reply)
+  claim if line.size < 512
+      and frame.decode(line) is some(reply)
       and reply.sequence == sequence
       and message.decode_report(reply.message) is some(report)
       and (blank is none or report.about == blank) {
@@ -97,6 +101,7 @@ fn acknowledgment(line: [u8], sequence: Int, blank: BlankId?) -> Report? {
     result is none
   }
 
+  if line.size + 1 > frame.max_line_size { return none }
   reply = try frame.decode(line)
   if reply.sequence != sequence { return none }
   report = try message.decode_report(reply.message)
@@ -121,4 +126,7 @@ pub proof fn report_acknowledges_its_frame(
 
   frame.intact_frame_is_read(reply, line)
   message.report_is_read(report, reply.message)
+  message.report_is_short(report)
+  prove signed_decimal(reply.sequence).size <= 20
+  prove line.size < 512
 }

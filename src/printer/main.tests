@@ -28,6 +28,14 @@ test "a label comes out once, however its frame is damaged or repeated" {
   })
 }
 
+test "a frame has 512 bytes at most, with its newline" {
+  with_printer([], () => {
+    padded = framed(1, "PRINT R-1 p1 {"0".repeat(485)}1 N")
+    expect padded.size == 513 and send("link", padded) == ""
+    expect send("link", framed(1, "PRINT R-1 p1 {"0".repeat(484)}1 N")) != ""
+  })
+}
+
 test "a question waits for a print that has begun" {
   with_printer(["--print-time", "2500ms"], () => {
     expect send("first", framed(1, "PRINT R-1 p1 1 N")) == ""

@@ -18,7 +18,7 @@ pub fn handle_connection(edit connection: listener.Connection, print_time: Durat
   session = Session { number: Printer.number_connection(), print_time }
   loop {
     connection.mark_idle()
-    line = connection.read_until('\n', frame.max_line_size) catch :too_long {
+    line = connection.read_until('\n', frame.max_line_size - 1) catch :too_long {
       connection.skip_line()
       continue
     }
