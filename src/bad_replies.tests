@@ -192,6 +192,22 @@ test "a frame whose checksum leaves out its carriage return is damaged" {
   expect_no_effect(unsummed(second_is_printed, "\r"))
 }
 
+test "a report with a space after it is a bad reply, so the label isn't sent again" {
+  with_batches(printer => {
+    printer.work_until("R-2")
+    printer.answer([], obeys: false)
+    for _ in 0..3 { printer.answer(saying("REPORT R-2 R-2 ")) }
+    expect printer.count("PRINT R-2") == 1
+    expect_stop()
+
+    printer.answer([:proper])
+    expect send("ann", "PRINTER") == "OK used_blank"
+    printer.machine.jam()
+    printer.work()
+    expect send("ann", "LABELS b") == "OK 1\n1 done R-3 Q1"
+  })
+}
+
 // A report on R-2 whose line has this size, in a frame whose number has one digit.
 fn long_report(size: Int) -> Text {
   "REPORT R-3 R-2 other 1 ".pad_end(size - "checksum 1 \n".size, 'x')
