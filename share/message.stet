@@ -51,6 +51,9 @@ pub fn Report.encode(self) -> Text {
 }
 
 pub fn decode_report(message: Str) -> Report? {
+  // **Nothing that PRINTER.md rules out is read as a report.**
+  claim if result is some(report) { spells(message, report) }
+
   var rest = message
   if next_field(edit rest) != "REPORT" { return none }
   loaded = decode_optional_blank(next_field(edit rest)) catch _ { return none }
@@ -95,6 +98,15 @@ pub spec fn report_text(report: Report) -> [u8] {
   about = blank_text(report.about)
   rest = if report.printed is some(job) { joined(about, job_text(job)) } else { about }
   joined("REPORT", joined(blank_text(report.loaded), rest))
+}
+
+// Whether the text is that report's, apart from any zeros before the label's number.
+spec fn spells(text: [u8], report: Report) -> Bool {
+  blanks = report_text(Report { ..report, printed: none })
+  job = report.printed else return text == blanks
+  record = text.strip_prefix(blanks + " ") else return false
+  digits = record.strip_prefix(job.batch + " ")?.cut(' ').0 else return false
+  record == joined(job.batch, joined(digits, job.text)) and digits.parse_digits(10) == job.number
 }
 
 spec fn job_text(job: Job) -> [u8] { joined(job.batch, joined(decimal(job.number), job.text)) }
