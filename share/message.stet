@@ -57,9 +57,10 @@ pub fn decode_report(message: Str) -> Report? {
   var rest = message
   if next_field(edit rest) != "REPORT" { return none }
   loaded = decode_optional_blank(next_field(edit rest)) catch _ { return none }
-  about = decode_optional_blank(next_field(edit rest)) catch _ { return none }
-  if rest.is_empty() { return Report { loaded, about, printed: none } }
-  Report { loaded, about, printed: try decode_job(rest) }
+  (blank, record) = rest.cut(' ')
+  about = decode_optional_blank(blank) catch _ { return none }
+  fields = record else return Report { loaded, about, printed: none }
+  Report { loaded, about, printed: try decode_job(fields) }
 }
 
 fn encode_job(job: Job) -> Text { "{job.batch} {job.number} {job.text}" }
