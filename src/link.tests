@@ -1,6 +1,7 @@
 // These tests play the printer by hand, and check each frame that the real spooler sends it.
 import tasks
 import server/scenarios { listen_at, power_loss, set_disk_fault, start, write_bytes }
+import ./bench
 import ./helpers { batch, send }
 import ./main
 
@@ -285,5 +286,24 @@ test "a REPRINT that's repeated doesn't double a label whose roll was put back" 
 
     // Nobody has looked for the label since it was sent again.
     expect send("ann", "REPRINT p1 1 A") == "ERR stale"
+  })
+}
+
+// ## A printer that says that the loaded blank is printed on
+
+test "nothing is sent for that blank, and printing goes on once it's taken out" {
+  bench.with_batches(printer => {
+    for _ in 0..3 { printer.answer(bench.saying("REPORT R-1 R-1 old 1 K9")) }
+    expect printer.count("PRINT") == 0 and printer.command() == Command.ask(none)
+    expect send("ann", "BATCHES")
+      == "OK 2\na queued labels=3 done=0 kept=0\nb queued labels=1 done=0 kept=0"
+    expect send("ann", "LABELS a").starts_with("OK 3\n1 waiting * X1:1\n")
+    expect send("ann", "PRINTER") == "OK used_blank"
+
+    printer.machine.jam()
+    printer.answer(bench.saying("REPORT R-2 R-1 old 1 K9"))
+    printer.work()
+    expect send("ann", "LABELS a") == "OK 3\n1 done R-2 X1:1\n2 done R-3 X1:2\n3 done R-4 X1:3"
+    expect send("ann", "LABELS b") == "OK 1\n1 done R-5 Q1"
   })
 }
