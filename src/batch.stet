@@ -105,6 +105,9 @@ pub fn Batch.hear(edit self, job: Job, report: Report) -> Step {
         or (old @stage == :sent(blank) and report.about == blank and report.printed is none))
   }
 
+  // **No label goes over another.** None is sent for a blank that the report says is printed on.
+  claim if result is :print(blank) and report.about == blank { report.printed is none }
+
   // **Canceled takes evidence too.** It's the report on which the label would be sent again.
   claim (result is :canceled)
     == (@halt == :canceled

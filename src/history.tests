@@ -20,9 +20,10 @@ type Order = hold | release | cancel
 type Action =
   | submit(Name, is_long: Bool)
   | report(loaded: Blank?, Record)
+  | volunteer(Blank, Record)  // A report about the loaded blank, even if the ASK named none.
   | print(Blank, next: Blank?, Record)  // Two reports, which would take a label from start to end.
-  | garble(Garble, is_lasting: Bool)    // Bad replies to three ASKs, or else to two.
-  | answer(Name, Word, Blank?)          // With no blank, it names the one that the batch has.
+  | garble(Garble, is_lasting: Bool)  // Bad replies to three ASKs, or else to two.
+  | answer(Name, Word, Blank?)  // With no blank, it names the one that the batch has.
   | order(Name, Order)
   | rush(Name)
 
@@ -125,7 +126,7 @@ fn Plain.find_next(self) -> Int? {
     else @batches.find_where(each => each.is_ready())
 }
 
-fn Plain.report(edit self, loaded: Blank?, record: Record) {
+fn Plain.report(edit self, loaded: Blank?, record: Record, volunteers: Bool = false) {
   at = @find_next() else return
   edit first = @batches[at]
   restart()
@@ -137,11 +138,13 @@ fn Plain.report(edit self, loaded: Blank?, record: Record) {
     :another_label => " {first.job()}".replace(" {first.name.name} ", " other ")
   }
 
-  sent = exchange("printer", framed(1, "REPORT {spelled(loaded)} {spelled(first.blank)}{printed}"))
+  about: Blank? = if volunteers { first.blank else loaded } else { first.blank }
+  sent = exchange("printer", framed(1, "REPORT {spelled(loaded)} {spelled(about)}{printed}"))
   scenarios.close("printer")  // Otherwise a retry would be taken for the next run's connection.
 
   if first.blank is none {
-    if loaded is some(blank) and not @used.has(blank) {
+    is_printed_on = about == loaded and record is not :nothing
+    if loaded is some(blank) and not @used.has(blank) and not is_printed_on {
       @used.push(blank)
       first.blank = blank
     }
@@ -263,6 +266,7 @@ fn compare(text: LabelText, actions: [Action]) {
       match action {
         :submit(name, is_long) => plain.submit(name, if is_long { [text, "L2"] } else { ["N"] })
         :report(loaded, record) => plain.report(loaded, record)
+        :volunteer(blank, record) => plain.report(blank, record, volunteers: true)
         :print(blank, next, record) => {
           plain.report(blank, :nothing)
           plain.expect_listings()
@@ -304,4 +308,9 @@ test "it agrees on a rush past a sent label, whatever is then asked for that lab
   request = each(Action.rush(:p), :order(:p, :hold), :order(:p, :release), :order(:p, :cancel))
   after: List<Action> = [:rush(:q), :answer(:p, :reprint, none), :print(:c, :d, :this_label)]
   compare("L1", rushed + [request, each(endings)] + after)
+}
+
+test "it agrees on any two reports about the loaded blank" {
+  said: List<Action> = [:volunteer(:a, each(Record.all)), :volunteer(:a, each(Record.all))]
+  compare("L1", said + [:print(:b, :c, :this_label)])
 }

@@ -146,6 +146,11 @@ fn vouches(report: Report, job: Job, blank: BlankId) -> Bool {
   report.about == blank and report.printed == job and report.loaded != blank
 }
 
+// Whether the printer says that the blank is loaded, and doesn't say that it's printed on.
+fn is_offered(report: Report, blank: BlankId) -> Bool {
+  report.loaded == blank and (report.about != blank or report.printed is none)
+}
+
 // Whether the printer says that the blank is unprinted, and still loaded.
 fn is_untouched(report: Report, blank: BlankId) -> Bool {
   report.about == blank and report.printed is none and report.loaded == blank
@@ -161,7 +166,7 @@ fn counts_follow(was: Batch, now: Batch, outcome: Outcome?) -> Bool {
 // Whether the current label may take this step, which leaves it with this outcome.
 fn may_move(number: LabelNumber, from: Stage, to: Stage, outcome: Outcome?, cause: Cause) -> Bool {
   match (from, to, cause) {
-    (:waiting, :sent(blank), :report(report)) => report.loaded == blank and outcome is none
+    (:waiting, :sent(blank), :report(report)) => is_offered(report, blank) and outcome is none
     (:sent(blank), :waiting, :report(_)) => outcome == :done(blank)
     (:sent(blank), :stopped(at, _), :report(report)) =>
       at == blank and report.about == blank and outcome is none

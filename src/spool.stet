@@ -37,6 +37,13 @@ pub fn run(printer: settings.Peer, timeout: Duration) {
     }
   }
 
+  // **No label is sent for a blank that the printer has just said is printed on.**
+  claim before Link.exchange(_, command) {
+    if command is :print(blank, _) {
+      last Link.exchange returned latest and (latest.about != blank or latest.printed is none)
+    }
+  }
+
   // The only reports that are acted on are the printer's latest.
   claim before save_report(report) { last Link.exchange returned latest and latest == report }
 
@@ -139,6 +146,10 @@ fn save_report(report: Report) -> Heard? {
   claim if succeeds {
     any saved_state.Database<State>.change<Heard?>(_, _) returned saved { saved == result }
       and any State.hear(_, _) returned heard { heard == result }
+  }
+
+  claim if succeeds and result is some(Heard { step: :print(blank), .. }) {
+    report.about != blank or report.printed is none
   }
 
   claim before State.hear(_, heard) { heard == report }

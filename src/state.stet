@@ -339,7 +339,7 @@ pub fn State.hear(edit self, report: Report) -> Heard? {
   }
 
   // **The blank is saved before the label is sent.** It's either unused, or the one that this label
-  // was sent for, which the printer says is unprinted.
+  // was sent for, which the printer says is unprinted. The report never says that it's printed on.
   claim if result is some(Heard { job, step: :print(blank) }) {
     (old self).may_print(job.batch, blank, report) and @stage_of(job.batch) == :sent(blank)
   }
@@ -477,7 +477,7 @@ pub spec fn State.is_canceled(self, label: Owner) -> Bool {
 
 // Whether the report lets the batch's current label be sent for this blank.
 spec fn State.may_print(self, name: BatchName, blank: BlankId, report: Report) -> Bool {
-  report.loaded == blank and match @stage_of(name) {
+  is_offered(report, blank) and match @stage_of(name) {
     some(:waiting) => @halt_of(name) is none and @owner_of(blank) is none
     some(:sent(sent_for)) =>
       sent_for == blank and is_untouched(report, blank) and @halt_of(name) != :canceled

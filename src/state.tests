@@ -147,6 +147,13 @@ test "a used blank can't be taken again or forgotten" {
   }) == freed
 }
 
+test "a label can't be sent for a blank that the report says is printed on" {
+  expect rule_broken([], state => {
+    _ = state.hear(offer)
+    state.note_cause("p1", :report(still_loaded))
+  }) == unfair
+}
+
 const disobeyed = "a hold or a cancel is obeyed, and only changes on request"
 
 test "a batch is only held or released as a technician asked" {
