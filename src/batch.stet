@@ -79,7 +79,7 @@ pub type Step =
   | stop(Doubt)
   | canceled  // It didn't come out, and now it won't.
   | out_of_blanks
-  | used_blank  // The blank that's loaded has been used before, so nothing is sent.
+  | used_blank  // The loaded blank has been used, or is said to be printed on. Nothing is sent.
   | ignored     // The report is about something else, or the batch isn't ready.
 
 // Acts on the printer's latest report. `job` is the current label.
@@ -127,6 +127,7 @@ pub fn Batch.hear(edit self, job: Job, report: Report) -> Step {
   if not @is_ready() { return :ignored }
   :sent(blank) = @stage else {
     loaded = report.loaded else return :out_of_blanks
+    if report.about == loaded and report.printed is not none { return :used_blank }
     @stage = :sent(loaded)
     return :print(loaded)
   }
