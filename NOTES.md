@@ -23,6 +23,11 @@ None.
 14. Once RUSH gets `OK` for a queued batch, that batch doesn't wait for the waiting labels of any
     other, even after a restart. That lasts until it leaves the line or another batch is rushed.
 15. A rush never changes the order of the other batches among themselves.
+16. Saved data that can't be read never crashes the spooler, leaves a request without a reply, or
+    has a label skipped or doubled.
+17. Any line of up to 65,536 bytes with the right checksum and the awaited number is either a usable
+    report or a bad reply. No other line is either.
+18. No label is sent for a blank on a report that says that it's printed on.
 
 ## Other rules
 - Anyone who can reach the port may send batches, answer for a stopped one, and hold, release,
@@ -45,8 +50,7 @@ None.
 - A label that the printer never takes doesn't stop its batch, even if each PRINT gets a bad reply,
   so long as each ASK says that its blank is unprinted and still loaded. It's sent again, and every
   batch waits. CANCEL is the way out, and HOLD and RUSH aren't.
-- A line of over 512 bytes from the printer is no frame, and counts as a broken connection. If it
-  keeps coming, every batch waits under `no_answer`, and not even CANCEL settles a `sent` label.
+- Zeros before a frame's number or a label's are allowed, so long as the frame fits in 512 bytes.
 - A message that's missing or isn't UTF-8 is malformed, and a report on `*` for a sent label is
   about another blank. So both are bad replies, if the checksum and the number are right.
 - Each bad reply may take a whole timeout, so a stop for them takes about 20 seconds by default.
@@ -54,6 +58,10 @@ None.
 - A blank counts as used from when a label is first sent for it, and for good. So if a roll is put
   back with the blank that a batch stopped on, that one has to be taken out, even if it's untouched.
   Earlier versions kept no trace of some blanks that got a REPRINT, so those count as unused.
+- A loaded blank that's only reported as printed on isn't remembered. If a later report offers it
+  without saying so, it's used.
+- A damaged label is only noticed once the printer has answered, so until then `PRINTER` says
+  `no_answer`. It's read again after each pause, and each try logs the store's trace.
 - A technician's connection is closed after ten minutes of silence.
 - A printer that keeps a printed blank loaded, and also loses its record of it, is outside the
   promise. That looks just like a lost PRINT, so the same label is printed on it again, or after a

@@ -8,16 +8,20 @@ A frame is one line of UTF-8, of at most 512 bytes, which ends with a newline:
 
     CHECKSUM SEQUENCE MESSAGE
 
-CHECKSUM is the CRC-32 (as in zlib) of all that follows the first space, without the newline, as
-eight lower-case hex digits. SEQUENCE counts the spooler's frames from 1 on each connection, and a
-reply has the number of the frame that it answers. Both sides drop a damaged frame without a word.
-To the spooler, a longer line is a broken connection.
+CHECKSUM is the CRC-32 (as in zlib) of every byte from SEQUENCE up to the newline, as eight
+lower-case hex digits. A carriage return is a byte like any other, so a frame can't end in CRLF.
+SEQUENCE counts the spooler's frames from 1 on each connection, and a reply has the number of the
+frame that it answers. Both sides drop a damaged frame without a word.
+
+To the spooler, a line of 513 to 65,536 bytes, with its newline, is a bad reply if it has the right
+checksum and the awaited number, whatever it says. Otherwise it's dropped like a damaged frame. A
+longer line is a broken connection.
 
 ## Messages
-Fields are separated by single spaces. A blank's identifier has 1 to 64 letters, digits, `-`, `_` or
-`.`, and `*` stands for no blank. A batch's name, a label's number and its text have the limits in
-README.md, and a message that breaks them is malformed. The printer drops a malformed command like a
-damaged frame.
+Fields are separated by single spaces, and only a label's text may end in one. A blank's identifier
+has 1 to 64 letters, digits, `-`, `_` or `.`, and `*` stands for no blank. A batch's name, a label's
+number and its text have the limits in README.md, and a message that breaks them is malformed. The
+printer drops a malformed command like a damaged frame.
 
 | From | Message | Meaning |
 |-|-|-|
@@ -27,12 +31,13 @@ damaged frame.
 | Printer | `REPORT loaded blank batch number text` | `loaded` is next, and this is what I printed on `blank`. |
 
 A REPORT acknowledges either command, if it's about the blank that the command named. Any REPORT
-acknowledges `ASK *`.
+acknowledges `ASK *`. If it says that the loaded blank is printed on, no label is sent.
 
 ## Bad replies
-A *bad reply* is a frame with the right checksum and the awaited number, whose message is malformed
-or, once a label has been sent, is about a blank other than that label's. It's no acknowledgment, so
-the spooler waits on for a usable reply until its time is up, and then asks on a new connection.
+A *bad reply* is a frame with the right checksum and the awaited number, whose message is malformed,
+too long or, once a label has been sent, about a blank other than that label's. It's no
+acknowledgment, so the spooler waits on for a usable reply until its time is up, and then asks on a
+new connection.
 
 - When three ASKs about a sent label's blank have each got a bad reply and no usable one, with no
   usable report in between, its batch stops with `why=bad_report`. The reply to a PRINT doesn't
@@ -52,3 +57,6 @@ the spooler waits on for a usable reply until its time is up, and then asks on a
    if its connection was opened later, or on the same connection, if its number is higher. So a
    PRINT that was repeated or held up can't take effect after the printer has said that it didn't
    print, or after its batch has stopped or its cancel has taken effect.
+6. Keep a connection open for an ASK and the PRINT that follows it, or nothing prints.
+7. Let a reply arrive only on the connection that asked for it. So no relay may carry one over to a
+   later connection, where it would pass for a new one.

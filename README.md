@@ -19,8 +19,13 @@ the batch stops for the technician, and the others go on. Silence and damaged fr
 batch, and nor does a bad reply while no label has been sent. `PRINTER` says `bad_report` while bad
 replies hold up the queue.
 
-The spooler also remembers each blank that it has used. If the printer offers one again, nothing is
-sent, and `PRINTER` says `used_blank`. Take that blank out, and printing goes on by itself.
+A line that's too long for a frame counts as malformed, up to 65,536 bytes with its newline. A
+longer one is a broken connection. If that keeps coming, every batch waits under `no_answer`, and
+not even CANCEL settles a `sent` label.
+
+The spooler also remembers each blank that it has used. If the printer offers one again, or says
+that the loaded blank is printed on, nothing is sent, and `PRINTER` says `used_blank`. Take that
+blank out, and printing goes on by itself.
 
 [PRINTER.md](PRINTER.md) has the printer's protocol, and [NOTES.md](NOTES.md) the open questions.
 
@@ -58,14 +63,23 @@ The data folder is the only record of what has been printed. If you restore an o
 store's journal is cut short, the labels whose record was lost are printed again, with no warning.
 A hold or a cancel whose record was lost is undone too.
 
-The simulated printer writes a line for each label that comes out. `--noise 20` gives a fifth of its
-frames a random fault of the link, and [faults.stet](src/printer/faults.stet) lists the kinds for
-`--fault`. Give each run a different `--roll`, or none, since the spooler won't use a blank twice.
+If the spooler finds damaged data as it starts, it exits with code 4. If it finds some later, it
+logs that and stays up, and a request that needs that data gets `ERR storage`. A label that can't be
+read is neither sent nor skipped, and `PRINTER` says `storage_failed` while it holds up the line.
+Its batch can't be held or canceled, but RUSH takes another past it unless the label is `sent`. Stop
+the spooler and put back the file that the log names, since in time a damaged one stops all new
+batches too.
+
+The simulated printer writes a line for each label that comes out, but drops lines, with a warning,
+if its output isn't read for several seconds. `--noise 20` gives a fifth of its frames a random
+fault of the link, and [faults.stet](src/printer/faults.stet) lists the kinds for `--fault`. Give
+each run a different `--roll`, or none, since the spooler won't use a blank twice.
 
 ## The technicians' protocol
-Requests and replies are lines of UTF-8. A name has 1 to 64 letters, digits, `-`, `_` or `.`. A
-batch has 1 to 10,000 labels. A label's text has up to 200 bytes, isn't blank, and has no control
-characters or marks that change the direction of text.
+Requests and replies are lines of UTF-8, and a request's may end in CRLF. A name has 1 to 64
+letters, digits, `-`, `_` or `.`. A batch has 1 to 10,000 labels. A label's text has up to 200
+bytes, isn't blank, and has no control characters or marks that change the direction of text. The
+spooler doesn't promise that a text shows on the label, as with one that's only a soft hyphen.
 
 | Request | Reply |
 |-|-|
@@ -95,7 +109,7 @@ said to be both printed and loaded, `another_label` if something else was printe
 | `stale` | The batch isn't stopped at that label and blank, or has been canceled |
 | `canceled` | A HOLD, a RELEASE or a RUSH came after a CANCEL |
 | `full`, `busy` | 10,000 batches are unfinished, or there are too many connections |
-| `storage` | The disk or the memory failed or is full. A write may still have been saved |
+| `storage` | The disk or the memory failed or is full, or saved data is damaged. A write may still have been saved |
 
 After `ERR storage` or no reply, send the same request again. A KEEP or REPRINT that had already
 taken effect then gets `ERR stale`.
@@ -156,7 +170,8 @@ twice aren't proved.
 - A RUSH changes no batch's status and no other batch's turn, so the others keep their order. It
   changes nothing at all if its batch isn't queued, or is already listed first.
 - No two labels are sent for or reported on the same blank, in one batch or in several, and a
-  reprint goes on a new one. A waiting label whose turn has come takes any unused blank.
+  reprint goes on a new one. No label is sent for a blank on a report that says that it's printed
+  on. A waiting label whose turn has come takes any other unused blank.
 - `LABELS` shows each label as it's saved, so a `done` and its blank are what the printer vouched
   for.
 - The data only changes by a batch, an answer, or a HOLD, RELEASE, CANCEL or RUSH that was read from
@@ -164,23 +179,25 @@ twice aren't proved.
 - Such a stop is only made after an ASK about that label's blank has got a bad reply. It finishes no
   label and frees no blank, and the batch then stays stopped like any other.
 
-**The link** ([link.stet](src/link.stet), [frame.stet](share/frame.stet)), where an *exchange* is one
-command and the wait for its reply:
+**The link** ([link.stet](src/link.stet), [frame.stet](share/frame.stet)), where an *exchange* is
+one command and the wait for its reply:
 - An exchange sends at most one frame, which has its command and the next number. No frame follows
   an unacknowledged one on the same connection.
 - A frame whose checksum is wrong is refused, and so is a line with any one byte changed. Worse
   damage can get past a CRC-32, about one time in four billion.
 - An exchange only returns the report in a frame that has the right checksum and its own number. A
-  command or a report that's spelled as in PRINTER.md is read exactly as it was written.
-- A bad reply never makes a label done, or has it sent again. That's proved of a report about the
-  wrong blank. Refusing a malformed one is only tested.
+  command or a report that's spelled as in PRINTER.md is read exactly as it was written. The
+  checksum covers every byte up to the newline.
+- A bad reply never makes a label done, or has it sent again, whether it's about the wrong blank,
+  too long for a frame or not spelled as in PRINTER.md. Which names and texts are allowed is only
+  tested.
 - An exchange only ends as a bad reply if it read a line with the right checksum and its own number.
   So silence, a broken connection, a wrong checksum or a wrong number never stops a batch.
 - The simulated printer's machine ignores just the frames that are repeated or overtaken, and only
   prints on the blank that's named and loaded.
 
-Those proofs start from a line that has been read. Reading it is only tested, and drops a carriage
-return at its end before the checksum is checked. [REVIEWS.md](REVIEWS.md) has a bug with such lines.
+Those proofs start from a line that has been read, with its ending. Splitting what arrives into
+lines is only tested, and so is the limit of 65,536 bytes.
 
 **What comes out.** Across any number of batches, no accepted batch is lost, no label comes out
 twice or is skipped, and each that's finished is on the blank that's reported for it. Once a
@@ -214,21 +231,25 @@ Even then, no label is printed over with another. The proof stops at these print
 Every change is also checked at run time against [the store's rules](src/safeguards.stet), and it's
 proved that the program's own changes keep them. They refuse one that marks a label done without a
 report that vouches for it, frees a stopped batch without a verdict, skips, rewords or reopens a
-label, miscounts, takes or frees a used blank, begins a label in spite of a hold or a cancel, or
-undoes a cancel. They go by the report, the request or the bad replies that the change names.
+label, miscounts, takes or frees a used blank, takes one that's reported as printed on, begins a
+label in spite of a hold or a cancel, or undoes a cancel. They go by the report, the request or the
+bad replies that the change names.
 
 The rest is only tested:
 - reading the technicians' requests, and the wording of the other replies, including which `ERR`,
   `why` or `then` is given
-- refusing a malformed message whose checksum is right, and lines that are cut short or joined
+- refusing a malformed command whose checksum is right, and lines that are cut short or joined
+- that each line with the right checksum and number counts as a bad reply, unless it's usable
 - that bad replies do stop a batch, so that the others go on, and that it's at the third ASK
 - that a usable report is never taken for a bad reply
 - that the batches' turns follow the order of arrival and of release, which ones `BATCHES` lists and
   the limit counts, and when `WAIT` returns
 - the timeouts and retries, and that printing ever finishes
 - that the data survives a crash, and that the blanks in an earlier version's data aren't used again
+- that damaged data crashes nothing, leaves no request without a reply, and skips or doubles no
+  label
 
 The tests compare the spooler with a plain list of batches under any reports, answers, holds,
 releases, cancels and rushes, and under any mix of usable, bad, damaged and missing replies. They
 run both programs together through each of the printer's faults, crashes, power failures and bad
-disks, and run the built programs on the largest batch and the longest line.
+disks, and run the built programs on the largest batch, the longest line and damaged files.

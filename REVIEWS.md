@@ -1,5 +1,8 @@
 # Reviews
 
+The two bugs below have since been fixed, and the owner has answered the questions. NOTES.md,
+README.md and PRINTER.md say what holds today.
+
 ## 2027-01-06, of 526a933
 
 ### What was tried
