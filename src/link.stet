@@ -127,6 +127,4 @@ pub proof fn report_acknowledges_its_frame(
   frame.intact_frame_is_read(reply, line)
   message.report_is_read(report, reply.message)
   message.report_is_short(report)
-  prove signed_decimal(reply.sequence).size <= 20
-  prove line.size < 512
 }

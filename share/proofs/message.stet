@@ -21,13 +21,7 @@ pub proof fn report_is_read(report: Report, text: Str) {
 }
 
 // That leaves room in a frame for its checksum and any number.
-pub proof fn report_is_short(report: Report) {
-  claim report_text(report).size <= 408
-
-  if report.printed is some(job) {
-    prove decimal(job.number).size <= 5 by { unfold decimal(job.number) 6 }
-  }
-}
+pub proof fn report_is_short(report: Report) { claim report_text(report).size <= 408 }
 
 pub proof fn command_is_read(command: Command, text: Str) {
   require text == command_text(command)
