@@ -10,6 +10,6 @@ import ./state { database, State }
 pub fn change<T: Copy + Owned, E: Copy + Owned>(f: saved_state.Edit<State, T, E>) -> T {
   tasks.isolated(() => database.change(rules.no_caller(), f)) catch tasks.StopReport(stop) {
     if stop.code == "damaged_row" { fail error.failed("saved data is damaged", :damaged, :store) }
-    fail error.outcome_unknown(error.any_text("a change was stopped: {stop}"), :other, :store)
+    fail error.outcome_unknown("a change was stopped: {stop.reason}", :other, :store)
   }
 }
