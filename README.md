@@ -27,7 +27,11 @@ The spooler also remembers each blank that it has used. If the printer offers on
 that the loaded blank is printed on, nothing is sent, and `PRINTER` says `used_blank`. Take that
 blank out, and printing goes on by itself.
 
-[PRINTER.md](PRINTER.md) has the printer's protocol, and [NOTES.md](NOTES.md) the open questions.
+Batches are printed one at a time, in the order that they were accepted, unless one is rushed. The
+others pass one that has stopped or is held, and it joins the end of the line when it goes on. A
+label that a technician vouches for is `kept`, which is counted apart from `done`.
+
+[PRINTER.md](PRINTER.md) has the printer's protocol, and [NOTES.md](NOTES.md) the finer rules.
 
 ## Running it
 This builds the spooler and a simulated printer, which will lose its first acknowledgment and jam on
