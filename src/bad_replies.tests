@@ -1,9 +1,9 @@
 // What the spooler does when the printer prints properly, but its replies are garbled.
-import server/scenarios { power_loss, set_disk_fault, start }
+import server/scenarios { set_disk_fault }
 import /share/label { BatchName, BlankId, Job }
 import /share/message { Command }
 import ./bench { Line, Printer, saying, unsummed, with_batches }
-import ./helpers { send }
+import ./helpers { restart, send }
 
 with scenarios
 
@@ -12,15 +12,15 @@ const other_blank = "REPORT R-3 R-1 a 1 X1:1"
 const stopped = "OK a stopped labels=3 done=1 kept=0 label=2 blank=R-2 why=bad_report"
 
 fn expect_stop() {
-  expect send("ann", "WAIT a") == stopped
-  expect send("ann", "LABELS a") == "OK 3\n1 done R-1 X1:1\n2 unclear R-2 X1:2\n3 waiting * X1:3"
+  expect send("WAIT a") == stopped
+  expect send("LABELS a") == "OK 3\n1 done R-1 X1:1\n2 unclear R-2 X1:2\n3 waiting * X1:3"
 }
 
 fn expect_finish(edit printer: Printer) {
   printer.work()
-  expect send("ann", "WAIT a") == "OK a finished labels=3 done=3 kept=0"
-  expect send("ann", "LABELS a") == "OK 3\n1 done R-1 X1:1\n2 done R-2 X1:2\n3 done R-3 X1:3"
-  expect send("ann", "LABELS b") == "OK 1\n1 done R-4 Q1"
+  expect send("WAIT a") == "OK a finished labels=3 done=3 kept=0"
+  expect send("LABELS a") == "OK 3\n1 done R-1 X1:1\n2 done R-2 X1:2\n3 done R-3 X1:3"
+  expect send("LABELS b") == "OK 1\n1 done R-4 Q1"
   expect printer.count("PRINT") == 4
 }
 
@@ -29,15 +29,14 @@ test "a report that can't be read stops its batch, which stays stopped until it'
     printer.work(about_second: saying(foreign_job))
     expect printer.count("PRINT R-2") == 1 and printer.count("ASK R-2") == 3
     expect_stop()
-    expect send("ann", "LABELS b") == "OK 1\n1 done R-3 Q1"
+    expect send("LABELS b") == "OK 1\n1 done R-3 Q1"
 
-    power_loss()
-    start([])
-    expect send("bo", "STATUS a") == stopped
-    expect send("bo", "KEEP a 2 R-2") == "OK a queued labels=3 done=1 kept=1"
+    restart()
+    expect send("STATUS a") == stopped
+    expect send("KEEP a 2 R-2") == "OK a queued labels=3 done=1 kept=1"
     printer.work(about_second: saying(foreign_job))
-    expect send("bo", "WAIT a") == "OK a finished labels=3 done=2 kept=1"
-    expect send("bo", "LABELS a") == "OK 3\n1 done R-1 X1:1\n2 kept R-2 X1:2\n3 done R-4 X1:3"
+    expect send("WAIT a") == "OK a finished labels=3 done=2 kept=1"
+    expect send("LABELS a") == "OK 3\n1 done R-1 X1:1\n2 kept R-2 X1:2\n3 done R-4 X1:3"
   })
 }
 
@@ -45,12 +44,12 @@ test "so does a report about another blank" {
   with_batches(printer => {
     printer.work(about_second: saying(other_blank))
     expect_stop()
-    expect send("ann", "LABELS b") == "OK 1\n1 done R-3 Q1"
+    expect send("LABELS b") == "OK 1\n1 done R-3 Q1"
 
-    expect send("ann", "REPRINT a 2 R-2") == "OK a queued labels=3 done=1 kept=0"
+    expect send("REPRINT a 2 R-2") == "OK a queued labels=3 done=1 kept=0"
     printer.work(about_second: saying(other_blank))
-    expect send("ann", "WAIT a") == "OK a finished labels=3 done=3 kept=0"
-    expect send("ann", "LABELS a") == "OK 3\n1 done R-1 X1:1\n2 done R-4 X1:2\n3 done R-5 X1:3"
+    expect send("WAIT a") == "OK a finished labels=3 done=3 kept=0"
+    expect send("LABELS a") == "OK 3\n1 done R-1 X1:1\n2 done R-4 X1:2\n3 done R-5 X1:3"
   })
 }
 
@@ -79,7 +78,7 @@ test "silence and a closed connection neither add to the count nor clear it" {
     printer.answer([])
     for lines in [saying("HELLO"), [], saying("HELLO"), [:hang_up], saying("HELLO")] {
       expect printer.command() == Command.ask("R-2")
-      expect send("ann", "STATUS a") == "OK a queued labels=3 done=1 kept=0"
+      expect send("STATUS a") == "OK a queued labels=3 done=1 kept=0"
       printer.answer(lines)
     }
 
@@ -91,9 +90,9 @@ test "bad replies stop nothing while no label has been sent" {
   with_batches(printer => {
     for _ in 0..5 { printer.answer(saying("HELLO")) }
     expect printer.count("PRINT") == 0
-    expect send("ann", "BATCHES")
+    expect send("BATCHES")
       == "OK 2\na queued labels=3 done=0 kept=0\nb queued labels=1 done=0 kept=0"
-    expect send("ann", "PRINTER") == "OK bad_report"
+    expect send("PRINTER") == "OK bad_report"
     expect_finish(edit printer)
   })
 }
@@ -105,9 +104,9 @@ test "a printer that garbles everything stops just one batch" {
     expect_stop()
 
     for _ in 0..5 { printer.answer(saying("HELLO")) }
-    expect send("ann", "STATUS b") == "OK b queued labels=1 done=0 kept=0"
-    expect send("ann", "LABELS b") == "OK 1\n1 waiting * Q1"
-    expect send("ann", "PRINTER") == "OK bad_report"
+    expect send("STATUS b") == "OK b queued labels=1 done=0 kept=0"
+    expect send("LABELS b") == "OK 1\n1 waiting * Q1"
+    expect send("PRINTER") == "OK bad_report"
   })
 }
 
@@ -129,7 +128,7 @@ test "a usable report clears the count, even if it only says that the label didn
     printer.answer([:proper])
 
     for _ in 0..3 { printer.answer(saying("HELLO")) }
-    expect send("ann", "STATUS a") == "OK a queued labels=3 done=1 kept=0"
+    expect send("STATUS a") == "OK a queued labels=3 done=1 kept=0"
     printer.answer(saying("HELLO"))
     expect_stop()
   })
@@ -147,8 +146,8 @@ test "a stop that can't be saved is tried again" {
     printer.work_until("R-2")
     set_disk_fault(:full)
     for _ in 0..4 { printer.answer(saying("HELLO")) }
-    expect send("ann", "PRINTER") == "OK storage_failed"
-    expect send("ann", "STATUS a") == "OK a queued labels=3 done=1 kept=0"
+    expect send("PRINTER") == "OK storage_failed"
+    expect send("STATUS a") == "OK a queued labels=3 done=1 kept=0"
 
     set_disk_fault(:ok)
     printer.answer(saying("HELLO"))
@@ -166,7 +165,7 @@ fn expect_stop_for(message: Str) {
     printer.work(about_second: saying(message))
     expect printer.count("PRINT R-2") == 1 and printer.count("ASK R-2") == 3
     expect_stop()
-    expect send("ann", "LABELS b") == "OK 1\n1 done R-3 Q1"
+    expect send("LABELS b") == "OK 1\n1 done R-3 Q1"
   })
 }
 
@@ -176,8 +175,8 @@ fn expect_no_effect(lines: [Line]) {
     printer.work_until("R-2")
     for _ in 0..6 {
       printer.answer(lines)
-      expect send("ann", "LABELS a") == "OK 3\n1 done R-1 X1:1\n2 sent R-2 X1:2\n3 waiting * X1:3"
-      expect send("ann", "PRINTER") == "OK no_answer"
+      expect send("LABELS a") == "OK 3\n1 done R-1 X1:1\n2 sent R-2 X1:2\n3 waiting * X1:3"
+      expect send("PRINTER") == "OK no_answer"
     }
 
     expect_finish(edit printer)
@@ -201,10 +200,10 @@ test "a report with a space after it is a bad reply, so the label isn't sent aga
     expect_stop()
 
     printer.answer([:proper])
-    expect send("ann", "PRINTER") == "OK used_blank"
+    expect send("PRINTER") == "OK used_blank"
     printer.machine.jam()
     printer.work()
-    expect send("ann", "LABELS b") == "OK 1\n1 done R-3 Q1"
+    expect send("LABELS b") == "OK 1\n1 done R-3 Q1"
   })
 }
 
@@ -227,7 +226,7 @@ const no_blanks = "REPORT * * other 1 K9"
 // usable report from a bad reply, and both from a line that's neither.
 fn condition_after(edit printer: Printer, lines: [Line]) -> Text {
   printer.answer(lines)
-  send("ann", "PRINTER").trim_prefix("OK ")
+  send("PRINTER").trim_prefix("OK ")
 }
 
 test "whatever byte ends a line, it's a reply just if the checksum covers it" {
@@ -384,15 +383,14 @@ fn Plain.play(edit self, edit printer: Printer, turn: Turn) {
     is_untouched = @sent_for() is not none and not @has_printed
     condition =
       @hear_nothing_usable(turn.replies.any(kind => kind is not :wrong_checksum | :wrong_number))
-    expect send("ann", "PRINTER") == "OK {condition}"
+    expect send("PRINTER") == "OK {condition}"
 
     // After a stop, a blank that's still loaded is thrown away.
     if is_untouched and @sent_for() is none { printer.machine.jam() }
   }
 
   unfinished = @stops + @line.map(each => "{each.name} queued {each.counts()}")
-  expect send("ann", "BATCHES")
-    == "OK {unfinished.size}{unfinished.map(line => "\n{line}").join("")}"
+  expect send("BATCHES") == "OK {unfinished.size}{unfinished.map(line => "\n{line}").join("")}"
 }
 
 test "whatever the replies, a batch stops just when three ASKs have got only bad ones" (

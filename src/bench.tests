@@ -2,12 +2,11 @@
 // It always prints properly, and the scene decides what the real spooler gets to hear of that.
 import codec
 import crc
-import server/scenarios { close, listen_at, power_loss, start, write_bytes }
+import server/scenarios { close, listen_at, write_bytes }
 import /share/frame { Frame }
 import /share/label { BlankId }
 import /share/message { Command, Report }
-import ./helpers { batch, send }
-import ./main
+import ./helpers { batch, send, with_spooler }
 import ./printer/machine { Machine, Stamp }
 
 // What the printer sends back. With none of these, it's silent.
@@ -118,20 +117,12 @@ pub fn Printer.unplug(edit self) {
   @awaiting = none
 }
 
-pub fn ask(request: Str) -> Text { send("ann", request) }
-
-pub fn restart() {
-  power_loss()
-  close("ann")
-  start([])
-}
-
 pub fn with_batches(scene: fn(edit Printer), is_plugged_in: Bool = true) {
-  scenarios.run(main.main, settings: helpers.flags("127.0.0.1"), () => {
+  with_spooler(() => {
     var printer = Printer {}
     if is_plugged_in { printer.plug_in() }
-    expect send("ann", batch("a", ["X1:1", "X1:2", "X1:3"])) == "OK accepted 3"
-    expect send("ann", batch("b", ["Q1"])) == "OK accepted 1"
+    expect send(batch("a", ["X1:1", "X1:2", "X1:3"])) == "OK accepted 3"
+    expect send(batch("b", ["Q1"])) == "OK accepted 1"
     scene(edit printer)
   })
 }

@@ -1,8 +1,7 @@
 // Holding, releasing and canceling. Each scene begins with batch a, of three labels, and then b.
 import server/scenarios { listen_at, wait, write_bytes }
-import /share/frame { Frame }
-import ./bench { ask, Line, Printer, restart, saying, with_batches }
-import ./helpers { batch }
+import ./bench { Line, Printer, saying, with_batches }
+import ./helpers { batch, framed, restart, send }
 
 with scenarios
 
@@ -11,7 +10,7 @@ fn jam_second_label(edit printer: Printer) {
   printer.work_until("R-2")
   printer.machine.jam()
   printer.work()
-  expect ask("LABELS b") == "OK 1\n1 done R-3 Q1"
+  expect send("LABELS b") == "OK 1\n1 done R-3 Q1"
 }
 
 const jammed = "labels=3 done=1 kept=0 label=2 blank=R-2 why=no_record"
@@ -22,18 +21,18 @@ test "a held batch keeps its place in the list, and joins the end of the line wh
   with_batches(is_plugged_in: false, scene: printer => {
     a = "a queued labels=3 done=0 kept=0"
     b = "b queued labels=1 done=0 kept=0"
-    expect ask("HOLD a") == "OK a held labels=3 done=0 kept=0"
-    expect ask("BATCHES") == "OK 2\na held labels=3 done=0 kept=0\n{b}"
-    expect ask("RELEASE a") == "OK {a}"
-    expect ask(batch("c", ["K1"])) == "OK accepted 1"
-    expect ask("RELEASE a") == "OK {a}"
-    expect ask("BATCHES") == "OK 3\n{b}\n{a}\nc queued labels=1 done=0 kept=0"
+    expect send("HOLD a") == "OK a held labels=3 done=0 kept=0"
+    expect send("BATCHES") == "OK 2\na held labels=3 done=0 kept=0\n{b}"
+    expect send("RELEASE a") == "OK {a}"
+    expect send(batch("c", ["K1"])) == "OK accepted 1"
+    expect send("RELEASE a") == "OK {a}"
+    expect send("BATCHES") == "OK 3\n{b}\n{a}\nc queued labels=1 done=0 kept=0"
 
     printer.plug_in()
     printer.work()
-    expect ask("LABELS b") == "OK 1\n1 done R-1 Q1"
-    expect ask("LABELS a") == "OK 3\n1 done R-2 X1:1\n2 done R-3 X1:2\n3 done R-4 X1:3"
-    expect ask("LABELS c") == "OK 1\n1 done R-5 K1"
+    expect send("LABELS b") == "OK 1\n1 done R-1 Q1"
+    expect send("LABELS a") == "OK 3\n1 done R-2 X1:1\n2 done R-3 X1:2\n3 done R-4 X1:3"
+    expect send("LABELS c") == "OK 1\n1 done R-5 K1"
   })
 }
 
@@ -42,47 +41,47 @@ test "a hold waits for the label that was sent, and can be dropped until then" {
     queued = "a queued labels=3 done=1 kept=0"
     printer.work_until("R-2")
     report = printer.act()
-    expect ask("HOLD a") == "OK {queued} then=held"
-    expect ask("RELEASE a") == "OK {queued}"
-    expect ask("BATCHES") == "OK 2\n{queued}\nb queued labels=1 done=0 kept=0"
-    expect ask("HOLD a") == "OK {queued} then=held"
+    expect send("HOLD a") == "OK {queued} then=held"
+    expect send("RELEASE a") == "OK {queued}"
+    expect send("BATCHES") == "OK 2\n{queued}\nb queued labels=1 done=0 kept=0"
+    expect send("HOLD a") == "OK {queued} then=held"
 
     printer.reply(report)
-    expect ask("WAIT a") == "OK a held labels=3 done=2 kept=0"
+    expect send("WAIT a") == "OK a held labels=3 done=2 kept=0"
     printer.work()
-    expect ask("LABELS b") == "OK 1\n1 done R-3 Q1"
+    expect send("LABELS b") == "OK 1\n1 done R-3 Q1"
 
-    expect ask("RELEASE a") == "OK a queued labels=3 done=2 kept=0"
+    expect send("RELEASE a") == "OK a queued labels=3 done=2 kept=0"
     printer.work()
-    expect ask("LABELS a") == "OK 3\n1 done R-1 X1:1\n2 done R-2 X1:2\n3 done R-4 X1:3"
+    expect send("LABELS a") == "OK 3\n1 done R-1 X1:1\n2 done R-2 X1:2\n3 done R-4 X1:3"
   })
 }
 
 test "a label that didn't come out is sent again before a hold takes effect" {
   with_batches(printer => {
     printer.work_until("R-2")
-    expect ask("HOLD a") == "OK a queued labels=3 done=1 kept=0 then=held"
+    expect send("HOLD a") == "OK a queued labels=3 done=1 kept=0 then=held"
     printer.answer([], obeys: false)
     printer.work()
     expect printer.count("PRINT R-2") == 2
-    expect ask("LABELS a") == "OK 3\n1 done R-1 X1:1\n2 done R-2 X1:2\n3 waiting * X1:3"
+    expect send("LABELS a") == "OK 3\n1 done R-1 X1:1\n2 done R-2 X1:2\n3 waiting * X1:3"
   })
 }
 
 test "a stopped batch stays stopped, and its answer leaves it held" {
   with_batches(printer => {
     jam_second_label(edit printer)
-    expect ask("HOLD a") == "OK a stopped {jammed} then=held"
-    expect ask("RELEASE a") == "OK a stopped {jammed}"
-    expect ask("HOLD a") == "OK a stopped {jammed} then=held"
-    expect ask("REPRINT a 2 R-2") == "OK a held labels=3 done=1 kept=0"
+    expect send("HOLD a") == "OK a stopped {jammed} then=held"
+    expect send("RELEASE a") == "OK a stopped {jammed}"
+    expect send("HOLD a") == "OK a stopped {jammed} then=held"
+    expect send("REPRINT a 2 R-2") == "OK a held labels=3 done=1 kept=0"
     restart()
     expect printer.command() is none
 
-    expect ask("RELEASE a") == "OK a queued labels=3 done=1 kept=0"
+    expect send("RELEASE a") == "OK a queued labels=3 done=1 kept=0"
     printer.work()
-    expect ask("WAIT a") == "OK a finished labels=3 done=3 kept=0"
-    expect ask("LABELS a") == "OK 3\n1 done R-1 X1:1\n2 done R-4 X1:2\n3 done R-5 X1:3"
+    expect send("WAIT a") == "OK a finished labels=3 done=3 kept=0"
+    expect send("LABELS a") == "OK 3\n1 done R-1 X1:1\n2 done R-4 X1:2\n3 done R-5 X1:3"
   })
 }
 
@@ -90,7 +89,7 @@ test "the blank that was asked for goes to the next batch, if the first is held 
   with_batches(printer => {
     report = printer.act()
     expect write_bytes("bo", "WAIT a\n", 200ms).bytes() == ""
-    expect ask("HOLD a") == "OK a held labels=3 done=0 kept=0"
+    expect send("HOLD a") == "OK a held labels=3 done=0 kept=0"
     expect write_bytes("bo", "", 100ms).bytes() == "OK a held labels=3 done=0 kept=0\n"
     printer.reply(report)
     printer.work()
@@ -104,28 +103,28 @@ test "batches are canceled and held with no printer, and stay so through a resta
   with_batches(is_plugged_in: false, scene: printer => {
     held = "b held labels=1 done=0 kept=0"
     for _ in 0..2 {
-      expect ask("CANCEL a") == "OK a canceled labels=3 done=0 kept=0"
+      expect send("CANCEL a") == "OK a canceled labels=3 done=0 kept=0"
     }
 
-    expect ask("HOLD b") == "OK {held}"
+    expect send("HOLD b") == "OK {held}"
     restart()
     printer.plug_in()
 
-    expect ask(batch("a", ["X1:1", "X1:2", "X1:3"])) == "OK repeated 3"
-    expect ask(batch("b", ["Q1"])) == "OK repeated 1"
-    for name in ["a", "b"] { expect ask(batch(name, ["N"])) == "ERR conflict" }
-    expect ask("RELEASE a") == "ERR canceled"
-    for word in ["HOLD", "RELEASE", "CANCEL"] { expect ask("{word} c") == "ERR missing" }
-    expect ask("WAIT b") == "OK {held}"
-    expect ask("BATCHES") == "OK 1\n{held}"
-    expect ask("LABELS a") == "OK 3\n1 canceled * X1:1\n2 canceled * X1:2\n3 canceled * X1:3"
-    expect ask("PRINTER") == "OK idle"
+    expect send(batch("a", ["X1:1", "X1:2", "X1:3"])) == "OK repeated 3"
+    expect send(batch("b", ["Q1"])) == "OK repeated 1"
+    for name in ["a", "b"] { expect send(batch(name, ["N"])) == "ERR conflict" }
+    expect send("RELEASE a") == "ERR canceled"
+    for word in ["HOLD", "RELEASE", "CANCEL"] { expect send("{word} c") == "ERR missing" }
+    expect send("WAIT b") == "OK {held}"
+    expect send("BATCHES") == "OK 1\n{held}"
+    expect send("LABELS a") == "OK 3\n1 canceled * X1:1\n2 canceled * X1:2\n3 canceled * X1:3"
+    expect send("PRINTER") == "OK idle"
     expect printer.command() is none
 
-    expect ask("RELEASE b") == "OK b queued labels=1 done=0 kept=0"
+    expect send("RELEASE b") == "OK b queued labels=1 done=0 kept=0"
     printer.work()
-    expect ask("LABELS b") == "OK 1\n1 done R-1 Q1"
-    expect ask("CANCEL b") == "OK b finished labels=1 done=1 kept=0"
+    expect send("LABELS b") == "OK 1\n1 done R-1 Q1"
+    expect send("CANCEL b") == "OK b finished labels=1 done=1 kept=0"
   })
 }
 
@@ -133,10 +132,10 @@ test "batches are canceled and held with no printer, and stay so through a resta
 fn cancel_in_outage(edit printer: Printer) {
   pending = "OK a queued labels=3 done=1 kept=0 then=canceled"
   printer.unplug()
-  expect ask("CANCEL a") == pending
+  expect send("CANCEL a") == pending
   restart()
-  expect ask("STATUS a") == pending
-  expect ask("LABELS a") == "OK 3\n1 done R-1 X1:1\n2 sent R-2 X1:2\n3 waiting * X1:3"
+  expect send("STATUS a") == pending
+  expect send("LABELS a") == "OK 3\n1 done R-1 X1:1\n2 sent R-2 X1:2\n3 waiting * X1:3"
 
   printer.plug_in()
   expect printer.command() == :ask("R-2")
@@ -148,10 +147,10 @@ test "a label that came out before a cancel is done" {
     printer.work_until("R-2")
     _ = printer.act()
     cancel_in_outage(edit printer)
-    expect ask("WAIT a") == "OK a canceled labels=3 done=2 kept=0"
-    expect ask("LABELS a") == "OK 3\n1 done R-1 X1:1\n2 done R-2 X1:2\n3 canceled * X1:3"
+    expect send("WAIT a") == "OK a canceled labels=3 done=2 kept=0"
+    expect send("LABELS a") == "OK 3\n1 done R-1 X1:1\n2 done R-2 X1:2\n3 canceled * X1:3"
     printer.work()
-    expect ask("LABELS b") == "OK 1\n1 done R-3 Q1"
+    expect send("LABELS b") == "OK 1\n1 done R-3 Q1"
   })
 }
 
@@ -159,14 +158,14 @@ test "one that didn't is canceled, and its blank stays used" {
   with_batches(printer => {
     printer.work_until("R-2")
     cancel_in_outage(edit printer)
-    expect ask("WAIT a") == "OK a canceled labels=3 done=1 kept=0"
-    expect ask("LABELS a") == "OK 3\n1 done R-1 X1:1\n2 canceled R-2 X1:2\n3 canceled * X1:3"
+    expect send("WAIT a") == "OK a canceled labels=3 done=1 kept=0"
+    expect send("LABELS a") == "OK 3\n1 done R-1 X1:1\n2 canceled R-2 X1:2\n3 canceled * X1:3"
     printer.answer([:proper])
-    expect ask("PRINTER") == "OK used_blank"
+    expect send("PRINTER") == "OK used_blank"
 
     printer.machine.jam()
     printer.work()
-    expect ask("LABELS b") == "OK 1\n1 done R-3 Q1"
+    expect send("LABELS b") == "OK 1\n1 done R-3 Q1"
     expect printer.count("PRINT R-2") == 0
   })
 }
@@ -180,23 +179,23 @@ test "one that jammed stays unclear, whether the cancel or the stop comes first"
       printer.work()
     } else {
       jam_second_label(edit printer)
-      expect ask("CANCEL a") == "OK a canceled {jammed}"
+      expect send("CANCEL a") == "OK a canceled {jammed}"
     }
 
-    expect ask("WAIT a") == "OK a canceled {jammed}"
-    expect ask("LABELS a") == "OK 3\n1 done R-1 X1:1\n2 unclear R-2 X1:2\n3 canceled * X1:3"
-    for word in ["KEEP", "REPRINT"] { expect ask("{word} a 2 R-2") == "ERR stale" }
-    expect ask("LABELS b") == "OK 1\n1 done R-3 Q1"
-    expect ask("BATCHES") == "OK 0"
+    expect send("WAIT a") == "OK a canceled {jammed}"
+    expect send("LABELS a") == "OK 3\n1 done R-1 X1:1\n2 unclear R-2 X1:2\n3 canceled * X1:3"
+    for word in ["KEEP", "REPRINT"] { expect send("{word} a 2 R-2") == "ERR stale" }
+    expect send("LABELS b") == "OK 1\n1 done R-3 Q1"
+    expect send("BATCHES") == "OK 0"
   })
 }
 
 test "so does one that only gets bad replies" {
   with_batches(printer => {
     printer.work_until("R-2")
-    expect ask("CANCEL a") == "OK a queued labels=3 done=1 kept=0 then=canceled"
+    expect send("CANCEL a") == "OK a queued labels=3 done=1 kept=0 then=canceled"
     printer.work(about_second: saying("HELLO"))
-    expect ask("WAIT a") == "OK a canceled labels=3 done=1 kept=0 label=2 blank=R-2 why=bad_report"
+    expect send("WAIT a") == "OK a canceled labels=3 done=1 kept=0 label=2 blank=R-2 why=bad_report"
     expect printer.count("ASK R-2") == 3
   })
 }
@@ -209,11 +208,11 @@ test "a cancel is the way out for a label that the printer never takes" {
       printer.answer([:proper])
     }
 
-    expect ask("HOLD a") == "OK a queued labels=3 done=1 kept=0 then=held"
-    expect ask("CANCEL a") == "OK a queued labels=3 done=1 kept=0 then=canceled"
+    expect send("HOLD a") == "OK a queued labels=3 done=1 kept=0 then=held"
+    expect send("CANCEL a") == "OK a queued labels=3 done=1 kept=0 then=canceled"
     printer.answer(each([Line.proper], saying("HELLO")), obeys: false)
     printer.answer([:proper])
-    expect ask("LABELS a") == "OK 3\n1 done R-1 X1:1\n2 canceled R-2 X1:2\n3 canceled * X1:3"
+    expect send("LABELS a") == "OK 3\n1 done R-1 X1:1\n2 canceled R-2 X1:2\n3 canceled * X1:3"
     expect printer.command() == :ask(none)
   })
 }
@@ -223,10 +222,12 @@ test "a batch whose last label comes out is finished, whatever was pending" {
     finished = "OK a finished labels=3 done=3 kept=0"
     printer.work_until("R-3")
     report = printer.act()
-    expect ask("CANCEL a") == "OK a queued labels=3 done=2 kept=0 then=canceled"
-    expect ask("HOLD a") == "ERR canceled"
+    expect send("CANCEL a") == "OK a queued labels=3 done=2 kept=0 then=canceled"
+    expect send("HOLD a") == "ERR canceled"
     printer.reply(report)
-    for word in ["WAIT", "HOLD", "RELEASE", "CANCEL", "RUSH"] { expect ask("{word} a") == finished }
+    for word in ["WAIT", "HOLD", "RELEASE", "CANCEL", "RUSH"] {
+      expect send("{word} a") == finished
+    }
   })
 }
 
@@ -235,20 +236,20 @@ test "a batch whose last label comes out is finished, whatever was pending" {
 test "the printer is idle as soon as the line is empty, whatever the spooler was waiting for" {
   with_batches(is_plugged_in: each(true, false), scene: _ => {
     wait(each(1s, 20s))
-    expect ask("PRINTER") != "OK idle"
-    expect ask("CANCEL a").starts_with("OK") and ask("HOLD b").starts_with("OK")
-    expect ask("PRINTER") == "OK idle"
+    expect send("PRINTER") != "OK idle"
+    expect send("CANCEL a").starts_with("OK") and send("HOLD b").starts_with("OK")
+    expect send("PRINTER") == "OK idle"
   })
 }
 
 test "it isn't idle after a release, though the last report found the line empty" {
   with_batches(printer => {
     report = printer.act()
-    expect ask("CANCEL a").starts_with("OK") and ask("HOLD b").starts_with("OK")
-    _ = write_bytes("printer0", frame.encode(Frame { sequence: 1, message: report.encode() }), 10ms)
+    expect send("CANCEL a").starts_with("OK") and send("HOLD b").starts_with("OK")
+    _ = write_bytes("printer0", framed(1, report.encode()), 10ms)
     listen_at("printer1", 9100)
-    expect ask("RELEASE b").starts_with("OK")
+    expect send("RELEASE b").starts_with("OK")
     wait(1s)
-    expect ask("PRINTER") == "OK printing"
+    expect send("PRINTER") == "OK printing"
   })
 }

@@ -1,10 +1,8 @@
 // Compares the real spooler with a plain list of batches, which is written from README.md and
 // NOTES.md. The printer may say anything, and the power fails before each of its reports.
-import server/scenarios { listen_at, power_loss, start, write_bytes }
-import /share/frame { Frame }
+import server/scenarios { listen_at }
 import /share/label { LabelText }
-import ./helpers { batch }
-import ./main
+import ./helpers { batch, exchange, framed, restart, send, with_spooler }
 
 with scenarios
 
@@ -94,14 +92,6 @@ fn PlainBatch.listing(self) -> Text {
   text
 }
 
-fn exchange(connection: Str, text: Str) -> Text {
-  write_bytes(connection, text, 1s).bytes().utf8_lossy()
-}
-
-fn expect_reply(request: Str, reply: Str) { expect exchange("ann", "{request}\n") == "{reply}\n" }
-
-fn framed(sequence: Int, message: Str) -> Text { frame.encode(Frame { sequence, message }) }
-
 fn Plain.submit(edit self, name: Name, texts: List<Text>) {
   expected = match @batches.first_where(each => each.name == name) {
     none => "OK accepted {texts.size}"
@@ -109,15 +99,8 @@ fn Plain.submit(edit self, name: Name, texts: List<Text>) {
     some(_) => "ERR conflict"
   }
 
-  expect_reply(batch(name.name, texts.map(text => text[..])), expected)
+  expect send(batch(name.name, texts.map(text => text[..]))) == expected
   if expected.contains("accepted") { @batches.push(PlainBatch { name, texts }) }
-}
-
-fn restart() {
-  power_loss()
-  scenarios.close("ann")
-  listen_at("printer", 9100)
-  start([])
 }
 
 // A label that was sent is seen through before any other is begun.
@@ -130,6 +113,7 @@ fn Plain.report(edit self, loaded: Blank?, record: Record, volunteers: Bool = fa
   at = @find_next() else return
   edit first = @batches[at]
   restart()
+  listen_at("printer", 9100)
   expect exchange("printer", "") == framed(1, "ASK {spelled(first.blank)}")
 
   printed: Text = match record {
@@ -193,29 +177,31 @@ fn Plain.answer(edit self, name: Name, word: Word, named: Blank?) {
   blank = named else stopped.blank else :a
   request = "{word.name.upper_ascii()} {name.name} {stopped.number()} {blank.name}"
   if stopped.doubt is none or stopped.is_canceled or stopped.blank != blank {
-    return expect_reply(request, "ERR stale")
+    expect send(request) == "ERR stale"
+    return
   }
 
   if word is :keep { stopped.finished.push("kept {blank.name}") }
   stopped.blank = none
   stopped.doubt = none
   stopped.settle()
-  expect_reply(request, "OK {stopped.status()}")
+  expect send(request) == "OK {stopped.status()}"
   @batches.remove(at)
   @batches.insert(if stopped.is_held { at } else { @batches.size }, stopped)
 }
 
 fn Plain.order(edit self, name: Name, order: Order) {
   request = "{order.name.upper_ascii()} {name.name}"
-  at = @batches.find_where(each => each.name == name)
-    else return expect_reply(request, "ERR missing")
+  at = @batches.find_where(each => each.name == name) else {
+    expect send(request) == "ERR missing"
+    return
+  }
+
   var target = @batches[at]
-  if target.is_finished() { return expect_reply(request, "OK {target.status()}") }
-  if target.is_canceled or target.then == "canceled" {
-    return expect_reply(
-      request,
-      if order is :cancel { "OK {target.status()}" } else { "ERR canceled" },
-    )
+  if target.is_finished() or target.is_canceled or target.then == "canceled" {
+    is_refused = not target.is_finished() and order is not :cancel
+    expect send(request) == if is_refused { "ERR canceled" } else { "OK {target.status()}" }
+    return
   }
 
   rejoins = order is :release and target.is_held
@@ -227,21 +213,25 @@ fn Plain.order(edit self, name: Name, order: Order) {
   }
 
   target.settle()
-  expect_reply(request, "OK {target.status()}")
+  expect send(request) == "OK {target.status()}"
   @batches.remove(at)
   @batches.insert(if rejoins { @batches.size } else { at }, target)
 }
 
 fn Plain.rush(edit self, name: Name) {
   request = "RUSH {name.name}"
-  at = @batches.find_where(each => each.name == name)
-    else return expect_reply(request, "ERR missing")
-  target = @batches[at]
-  if not target.is_finished() and (target.is_canceled or target.then == "canceled") {
-    return expect_reply(request, "ERR canceled")
+  at = @batches.find_where(each => each.name == name) else {
+    expect send(request) == "ERR missing"
+    return
   }
 
-  expect_reply(request, "OK {target.status()}")
+  target = @batches[at]
+  if not target.is_finished() and (target.is_canceled or target.then == "canceled") {
+    expect send(request) == "ERR canceled"
+    return
+  }
+
+  expect send(request) == "OK {target.status()}"
   if not target.is_ready() { return }
   @batches.remove(at)
   @batches.insert(0, target)
@@ -249,17 +239,17 @@ fn Plain.rush(edit self, name: Name) {
 
 fn Plain.expect_listings(self) {
   for each in @batches {
-    expect_reply("STATUS {each.name.name}", "OK {each.status()}")
-    expect_reply("LABELS {each.name.name}", each.listing())
+    expect send("STATUS {each.name.name}") == "OK {each.status()}"
+    expect send("LABELS {each.name.name}") == each.listing()
   }
 
   unfinished = @batches.filter(each => not each.is_over()).map(each => "\n{each.status()}")
-  expect_reply("BATCHES", "OK {unfinished.size}{unfinished.join("")}")
-  if not @batches.any(each => each.is_ready()) { expect_reply("PRINTER", "OK idle") }
+  expect send("BATCHES") == "OK {unfinished.size}{unfinished.join("")}"
+  if not @batches.any(each => each.is_ready()) { expect send("PRINTER") == "OK idle" }
 }
 
 fn compare(text: LabelText, actions: [Action]) {
-  scenarios.run(main.main, settings: helpers.flags("127.0.0.1"), () => {
+  with_spooler(() => {
     var plain = Plain {}
     plain.submit(:p, [text, "L2"])
     for action in actions {

@@ -1,50 +1,45 @@
-// The technicians' protocol. These tests run the real main on a simulated network, disk and clock.
+// The technicians' protocol. No printer answers in these scenes, so every batch stays in the queue.
 import tasks
 import server/scenarios {
   checkpoint, close, power_loss, send_sigterm, set_disk_fault, start, wait, write_bytes,
 }
-import ./helpers { batch, send }
+import ./helpers { batch, restart, send, with_spooler }
 
 with scenarios
 
-// No printer answers in these tests, so every batch stays in the queue.
-fn with_server(scene: fn()) {
-  scenarios.run(main, settings: helpers.flags("127.0.0.1"), scene)
-}
-
 test "an accepted batch survives a power failure" {
-  with_server(() => {
-    expect send("before", batch("p1", ["X1:1", "Q1 16A"])) == "OK accepted 2"
-    power_loss()
-    start([])
-    expect send("after", "STATUS p1") == "OK p1 queued labels=2 done=0 kept=0"
-    expect send("after", "LABELS p1") == "OK 2\n1 waiting * X1:1\n2 waiting * Q1 16A"
-    expect send("after", "STATUS p2") == "ERR missing"
-    expect send("after", "LABELS p2") == "ERR missing"
+  with_spooler(() => {
+    expect send(batch("p1", ["X1:1", "Q1 16A"])) == "OK accepted 2"
+    restart()
+    expect send("STATUS p1") == "OK p1 queued labels=2 done=0 kept=0"
+    expect send("LABELS p1") == "OK 2\n1 waiting * X1:1\n2 waiting * Q1 16A"
+    expect send("STATUS p2") == "ERR missing"
+    expect send("LABELS p2") == "ERR missing"
   })
 }
 
 test "a name can be sent again, but only with the same labels" {
-  with_server(() => {
-    expect send("ann", batch("p1", ["PE", "PE"])) == "OK accepted 2"
-    expect send("ann", batch("p1", ["PE", "PE"])) == "OK repeated 2"
-    expect send("ann", batch("p1", ["PE", "N"])) == "ERR conflict"
-    expect send("ann", batch("p1", ["PE"])) == "ERR conflict"
-    expect send("ann", batch("p", ["PE"])) == "OK accepted 1"
-    expect send("ann", batch("p", ["PE"])) == "OK repeated 1"
-    expect send("ann", batch("empty", [])) == "ERR size"
+  with_spooler(() => {
+    expect send(batch("p1", ["PE", "PE"])) == "OK accepted 2"
+    expect send(batch("p1", ["PE", "PE"])) == "OK repeated 2"
+    expect send(batch("p1", ["PE", "N"])) == "ERR conflict"
+    expect send(batch("p1", ["PE"])) == "ERR conflict"
+    expect send(batch("p", ["PE"])) == "OK accepted 1"
+    expect send(batch("p", ["PE"])) == "OK repeated 1"
+    expect send(batch("empty", [])) == "ERR size"
   })
 }
 
 test "when technicians send the same batch at once, it's accepted once" {
-  with_server(() => {
-    replies = simulate(only: [], () => tasks.map_index(3, i => send("t{i}", batch("p1", ["N"]))))
+  with_spooler(() => {
+    replies =
+      simulate(only: [], () => tasks.map_index(3, i => send(batch("p1", ["N"]), from: "t{i}")))
     expect replies.sorted() == ["OK accepted 1", "OK repeated 1", "OK repeated 1"]
   })
 }
 
 test "a malformed request closes the connection, and nothing of it or after it is run" {
-  with_server(() => {
+  with_spooler(() => {
     cases: List<(Text, Text)> = [
       ("HELLO", "syntax"),
       ("HOLD", "syntax"),
@@ -71,50 +66,50 @@ test "a malformed request closes the connection, and nothing of it or after it i
 
     expect write_bytes("latin", concat(["BATCH p1\nLABEL ", [0xb5], "\nEND\n"]), 1s).bytes()
       == "ERR text\n"
-    expect send("ann", "STATUS p1") == "ERR missing"
+    expect send("STATUS p1") == "ERR missing"
   })
 }
 
 test "a technician's lines may end in CRLF" {
-  with_server(() => {
-    expect send("ann", "BATCH p1\r\nLABEL N\r\nEND\r") == "OK accepted 1"
+  with_spooler(() => {
+    expect send("BATCH p1\r\nLABEL N\r\nEND\r") == "OK accepted 1"
     expect write_bytes("ann", "LABELS p1\r\n", 1s).bytes() == "OK 1\n1 waiting * N\n"
   })
 }
 
 test "a batch that's cut off before its END is dropped" {
-  with_server(() => {
-    expect send("ann", "BATCH p1\nLABEL N") == ""
+  with_spooler(() => {
+    expect send("BATCH p1\nLABEL N", timeout: 10s) == ""
     close("ann")
-    expect send("ann", "STATUS p1") == "ERR missing"
+    expect send("STATUS p1") == "ERR missing"
   })
 }
 
 test "a batch that can't be saved isn't accepted" {
-  with_server(() => {
+  with_spooler(() => {
     set_disk_fault(:full)
-    expect send("ann", batch("p1", ["N"])) == "ERR storage"
-    expect send("ann", "STATUS p1") == "ERR missing"
+    expect send(batch("p1", ["N"])) == "ERR storage"
+    expect send("STATUS p1") == "ERR missing"
 
     set_disk_fault(:ok)
-    expect send("ann", batch("p1", ["N"])) == "OK accepted 1"
+    expect send(batch("p1", ["N"])) == "OK accepted 1"
   })
 }
 
 test "whatever fails, a batch is saved whole or not at all, and an accepted one is kept" {
-  with_server(() => {
+  with_spooler(() => {
     request = batch("p1", ["L1", "L2", "L3"])
-    first = simulate(() => send("first", request))
+    first = simulate(() => send(request, from: "first", timeout: 10s))
 
-    second = send("second", request)
+    second = send(request, from: "second")
     expect second == "OK repeated 3" or (second == "OK accepted 3" and first != second)
   })
 }
 
 test "a hold or a cancel gets no OK until it's on disk, and nor does a repeat of it" {
-  with_server(() => {
+  with_spooler(() => {
     word = each("HOLD", "CANCEL")
-    expect send("ann", batch("p1", ["N"])) == "OK accepted 1"
+    expect send(batch("p1", ["N"])) == "OK accepted 1"
     set_disk_fault(:slow(2s))
     for name in ["ann", "bo"] { expect write_bytes(name, "{word} p1\n", 300ms).bytes() == "" }
 
@@ -129,9 +124,9 @@ test "a hold or a cancel gets no OK until it's on disk, and nor does a repeat of
 }
 
 test "nor does a rush, or a repeat of that" {
-  with_server(() => {
+  with_spooler(() => {
     status = "p2 queued labels=1 done=0 kept=0"
-    for name in ["p1", "p2"] { expect send("ann", batch(name, ["N"])) == "OK accepted 1" }
+    for name in ["p1", "p2"] { expect send(batch(name, ["N"])) == "OK accepted 1" }
     set_disk_fault(:slow(2s))
     for name in ["ann", "bo"] { expect write_bytes(name, "RUSH p2\n", 300ms).bytes() == "" }
 
@@ -139,25 +134,25 @@ test "nor does a rush, or a repeat of that" {
     power_loss()
     set_disk_fault(:ok)
     start([])
-    expect send("after", "BATCHES") == "OK 2\n{status}\np1 queued labels=1 done=0 kept=0"
+    expect send("BATCHES", from: "after") == "OK 2\n{status}\np1 queued labels=1 done=0 kept=0"
   })
 }
 
 test "a printer that can't be reached is reported, and logged once" {
-  with_server(() => {
+  with_spooler(() => {
     since = checkpoint()
-    expect send("ann", "PRINTER") == "OK idle"
-    expect send("ann", batch("p1", ["N"])) == "OK accepted 1"
+    expect send("PRINTER") == "OK idle"
+    expect send(batch("p1", ["N"])) == "OK accepted 1"
     wait(20s)
-    expect send("ann", "PRINTER") == "OK no_answer"
+    expect send("PRINTER") == "OK no_answer"
     expect since.log_lines().count(line => line.contains("printing was interrupted")) == 1
   })
 }
 
 test "WAIT gives up after a minute, and doesn't hold up a shutdown" {
-  with_server(() => {
+  with_spooler(() => {
     status = "OK p1 queued labels=1 done=0 kept=0\n"
-    expect send("ann", "WAIT p1") == "ERR missing"
+    expect send("WAIT p1") == "ERR missing"
     expect write_bytes("ann", "{batch("p1", ["N"])}\nWAIT p1\n", 1s).bytes() == "OK accepted 1\n"
     expect write_bytes("ann", "", 59s).bytes() == ""
     expect write_bytes("ann", "", 2s).bytes() == status

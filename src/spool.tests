@@ -1,7 +1,7 @@
 // These tests run the real spooler and the simulated printer together, each on its own simulated
 // machine. What the printer writes to its standard output is what came out of it.
-import server/scenarios { Checkpoint, close, host, kill, power_loss, start, wait, write_bytes }
-import ./helpers { batch, send }
+import server/scenarios { Checkpoint, close, host, kill, start, wait }
+import ./helpers { batch, restart, send }
 import ./main
 import ./printer/faults { Fault }
 import ./printer/main as printer
@@ -28,7 +28,7 @@ fn came_out() -> List<Text> {
 // Returns the batch's status once it has left the line.
 fn settled(name: Str) -> Text {
   for _ in 0..30 {
-    status = write_bytes("waiter", "WAIT {name}\n", 2m).bytes().utf8_lossy().trim_end()
+    status = send("WAIT {name}", from: "waiter", timeout: 2m)
     if not status.contains(" queued ") { return status }
   }
 
@@ -44,7 +44,7 @@ fn see_through(name: Str) {
     blank = blank_field.trim_prefix("blank=")
     is_there = came_out().any(line => line.starts_with("{blank} {name} {number} "))
     verdict = if is_there { "KEEP" } else { "REPRINT" }
-    expect send("technician", "{verdict} {name} {number} {blank}").starts_with("OK")
+    expect send("{verdict} {name} {number} {blank}", from: "technician").starts_with("OK")
   }
 
   panic("the batch keeps stopping")
@@ -53,7 +53,7 @@ fn see_through(name: Str) {
 // Expects that each label came out once, in order, on the blank that the spooler reports for it.
 fn expect_printed_once(name: Str, texts: [Str]) {
   printed = came_out().filter(line => line.words().get(1) == name)
-  listed = send("auditor", "LABELS {name}").lines()
+  listed = send("LABELS {name}", from: "auditor").lines()
   expect printed.size == texts.size and listed.size == texts.size + 1
   for index, text in texts {
     (blank, label) = printed[index].cut(' ')
@@ -69,7 +69,7 @@ const three: [Str] = ["PE", "PE", "Q1 16A"]
 test "no fault of the link skips or doubles a label, or stops the batch" {
   fault = each(Fault.all.filter(kind => kind is not :jam | :forget))
   with_shop("--roll R --fault {each(1..=3)}={fault.name}", () => {
-    expect send("ann", batch("p1", three)) == "OK accepted 3"
+    expect send(batch("p1", three)) == "OK accepted 3"
     expect settled("p1") == "OK p1 finished labels=3 done=3 kept=0"
     wait(15s)  // A delayed frame arrives in this time.
     expect came_out() == ["R-1 p1 1 PE", "R-2 p1 2 PE", "R-3 p1 3 Q1 16A"]
@@ -80,13 +80,12 @@ test "a jam and a lost record look the same, so both stop the batch for the tech
   fault = each(Fault.jam, :forget)
   with_shop("--roll R --fault 2={fault.name}", () => {
     stopped = "OK p1 stopped labels=3 done=1 kept=0 label=2 blank=R-2 why=no_record"
-    expect send("ann", batch("p1", three)) == "OK accepted 3"
+    expect send(batch("p1", three)) == "OK accepted 3"
     expect settled("p1") == stopped
 
-    power_loss()
-    start([])
+    restart()
     wait(1m)
-    expect send("bo", "STATUS p1") == stopped
+    expect send("STATUS p1", from: "bo") == stopped
     expect came_out().size == if fault is :jam { 1 } else { 2 }
 
     close("waiter")
@@ -97,7 +96,7 @@ test "a jam and a lost record look the same, so both stop the batch for the tech
 
 test "a printer that's slower than the timeout never doubles a label" {
   with_shop("--print-time 6s", () => {
-    expect send("ann", batch("p1", three)) == "OK accepted 3"
+    expect send(batch("p1", three)) == "OK accepted 3"
     expect settled("p1") == "OK p1 finished labels=3 done=3 kept=0"
     expect_printed_once("p1", three)
   })
@@ -105,9 +104,9 @@ test "a printer that's slower than the timeout never doubles a label" {
 
 test "a batch goes on by itself when a new roll is loaded" {
   with_shop("--blanks 2", () => {
-    expect send("ann", batch("p1", three)) == "OK accepted 3"
+    expect send(batch("p1", three)) == "OK accepted 3"
     wait(10s)
-    expect send("ann", "PRINTER") == "OK out_of_blanks"
+    expect send("PRINTER") == "OK out_of_blanks"
 
     host("printer").kill()
     host("printer").start()
@@ -118,26 +117,26 @@ test "a batch goes on by itself when a new roll is loaded" {
 
 test "a printer that repeats its identifiers is given no label for one that was used" {
   with_shop("--roll R", () => {
-    expect send("ann", batch("p1", three)) == "OK accepted 3"
+    expect send(batch("p1", three)) == "OK accepted 3"
     expect settled("p1") == "OK p1 finished labels=3 done=3 kept=0"
 
     host("printer").kill()
     host("printer").start()
-    expect send("ann", batch("p2", ["N"])) == "OK accepted 1"
+    expect send(batch("p2", ["N"])) == "OK accepted 1"
     wait(10s)
-    expect send("ann", "PRINTER") == "OK used_blank"
-    expect send("ann", "LABELS p2") == "OK 1\n1 waiting * N"
+    expect send("PRINTER") == "OK used_blank"
+    expect send("LABELS p2") == "OK 1\n1 waiting * N"
     expect came_out().size == 3
   })
 }
 
 test "sending a finished batch again prints nothing" {
   with_shop("", () => {
-    expect send("ann", batch("p1", three)) == "OK accepted 3"
+    expect send(batch("p1", three)) == "OK accepted 3"
     expect settled("p1") == "OK p1 finished labels=3 done=3 kept=0"
     kill()
     start([])
-    expect send("bo", batch("p1", three)) == "OK repeated 3"
+    expect send(batch("p1", three), from: "bo") == "OK repeated 3"
     wait(10s)
     expect_printed_once("p1", three)
   })
@@ -145,7 +144,7 @@ test "sending a finished batch again prints nothing" {
 
 test "on a noisy link, each label comes out once" (seed: u32) {
   with_shop("--noise 30 --seed {seed}", () => {
-    expect send("ann", batch("p1", three)) == "OK accepted 3"
+    expect send(batch("p1", three)) == "OK accepted 3"
     expect settled("p1") == "OK p1 finished labels=3 done=3 kept=0"
     wait(15s)
     expect_printed_once("p1", three)
@@ -155,7 +154,8 @@ test "on a noisy link, each label comes out once" (seed: u32) {
 test "batches that are sent at once come out whole, one after another" {
   with_shop("--print-time 50ms", () => {
     names = ["p1", "p2", "p3"]
-    replies = simulate(only: [], () => tasks.map(names, name => send(name, batch(name, three))))
+    replies =
+      simulate(only: [], () => tasks.map(names, name => send(batch(name, three), from: name)))
     expect replies.all(reply => reply == "OK accepted 3")
     for name in names {
       expect settled(name) == "OK {name} finished labels=3 done=3 kept=0"
@@ -172,12 +172,12 @@ test "whatever fails, each label comes out once" {
   with_shop("--print-time 50ms", () => {
     request = batch("p1", ["L1", "L2"])
     first = simulate(() => {
-      reply = send("first", request)
+      reply = send(request, from: "first", timeout: 10s)
       wait(1s)
       reply
     })
 
-    second = send("second", request)
+    second = send(request, from: "second")
     expect second == "OK repeated 2" or (second == "OK accepted 2" and first != second)
     see_through("p1")
     wait(15s)
@@ -198,7 +198,7 @@ fn expect_halt(reply: Str) {
   _ = settled("p1")
   wait(15s)
   expect came_out().size <= promised(reply)
-  for line in send("auditor", "LABELS p1").lines() {
+  for line in send("LABELS p1", from: "auditor").lines() {
     [number, "canceled", ..] = line.words().list() else continue
     expect not came_out().any(printed => printed.words().get(2) == number)
   }
@@ -210,11 +210,11 @@ test "on a noisy link, holds neither skip nor double a label, and a cancel ends 
 ) {
   with_shop("--noise 30 --seed {seed} --print-time 100ms", () => {
     texts = ["L1", "L2", "L3", "L4", "L5", "L6"]
-    expect send("ann", batch("p1", texts)) == "OK accepted 6"
+    expect send(batch("p1", texts)) == "OK accepted 6"
     for index, pause in pauses {
       wait(Duration.from_ms(pause))
-      expect_halt(send("ann", if index == 2 and seed % 2 == 0 { "CANCEL p1" } else { "HOLD p1" }))
-      _ = send("ann", "RELEASE p1")
+      expect_halt(send(if index == 2 and seed % 2 == 0 { "CANCEL p1" } else { "HOLD p1" }))
+      _ = send("RELEASE p1")
     }
 
     status = settled("p1")
@@ -227,10 +227,10 @@ test "on a noisy link, holds neither skip nor double a label, and a cancel ends 
 
 test "when technicians hold, release and cancel at once, the cancel stands" {
   with_shop("--print-time 1s", () => {
-    expect send("ann", batch("p1", three)) == "OK accepted 3"
+    expect send(batch("p1", three)) == "OK accepted 3"
     wait(1s)
     words = ["HOLD", "CANCEL", "RELEASE"]
-    replies = simulate(only: [], () => tasks.map(words, word => send(word, "{word} p1")))
+    replies = simulate(only: [], () => tasks.map(words, word => send("{word} p1", from: word)))
     expect_halt(replies[1])
     expect settled("p1") == "OK p1 canceled labels=3 done={came_out().size} kept=0"
   })
@@ -239,16 +239,16 @@ test "when technicians hold, release and cancel at once, the cancel stands" {
 test "whatever fails, only the label that was sent comes out after a hold or a cancel" {
   word = each("HOLD", "CANCEL")
   with_shop("--print-time 50ms", () => {
-    expect send("ann", batch("p1", three)) == "OK accepted 3"
+    expect send(batch("p1", three)) == "OK accepted 3"
     first = simulate(() => {
-      reply = send("first", "{word} p1")
+      reply = send("{word} p1", from: "first", timeout: 10s)
       wait(1s)
       reply
     })
 
-    expect_halt(if first.starts_with("OK") { first } else { send("second", "{word} p1") })
+    expect_halt(if first.starts_with("OK") { first } else { send("{word} p1", from: "second") })
     if word == "HOLD" {
-      expect send("second", "RELEASE p1").starts_with("OK")
+      expect send("RELEASE p1", from: "second").starts_with("OK")
       see_through("p1")
       expect_printed_once("p1", three)
     }
@@ -267,11 +267,11 @@ test "on a noisy link, a rushed batch only waits for the label that was sent" (
   pause: u8,
 ) {
   with_shop("--noise 30 --seed {seed} --print-time 100ms", () => {
-    expect send("ann", batch("p1", three)) == "OK accepted 3"
-    expect send("ann", batch("p2", ["K1", "K2"])) == "OK accepted 2"
+    expect send(batch("p1", three)) == "OK accepted 3"
+    expect send(batch("p2", ["K1", "K2"])) == "OK accepted 2"
     wait(Duration.from_ms(pause))
-    expect send("ann", "RUSH p2").starts_with("OK p2 ")  // Its turn may have come already.
-    waiting = send("ann", "LABELS p1").count(" waiting ")
+    expect send("RUSH p2").starts_with("OK p2 ")  // Its turn may have come already.
+    waiting = send("LABELS p1").count(" waiting ")
 
     for name in ["p2", "p1"] { expect settled(name).contains(" finished ") }
     wait(15s)
@@ -284,14 +284,14 @@ test "on a noisy link, a rushed batch only waits for the label that was sent" (
 test "batches that are rushed at once come out whole, as BATCHES then lists them" {
   with_shop("--print-time 4s", () => {
     for name in ["p1", "p2", "p3", "p4", "p5"] {
-      expect send("ann", batch(name, ["L1", "L2"])) == "OK accepted 2"
+      expect send(batch(name, ["L1", "L2"])) == "OK accepted 2"
     }
 
     wait(100ms)
     rushed: List<Text> = ["p3", "p4", "p5"]
-    replies = simulate(only: [], () => tasks.map(rushed, name => send(name, "RUSH {name}")))
+    replies = simulate(only: [], () => tasks.map(rushed, name => send("RUSH {name}", from: name)))
     expect replies == rushed.map(name => "OK {name} queued labels=2 done=0 kept=0")
-    listed = send("bo", "BATCHES").lines()[1..].map(line => copy line.cut(' ').0)
+    listed = send("BATCHES", from: "bo").lines()[1..].map(line => copy line.cut(' ').0)
     expect listed[..3].sorted() == rushed and listed[3..] == ["p1", "p2"]
 
     expect settled("p2") == "OK p2 finished labels=2 done=2 kept=0"
@@ -302,11 +302,11 @@ test "batches that are rushed at once come out whole, as BATCHES then lists them
 test "whatever fails, a rush that got OK stands, and each label comes out once" {
   set_time_limit(120s)
   with_shop("--print-time 500ms", () => {
-    expect send("ann", batch("p1", ["L1", "L2"])) == "OK accepted 2"
-    expect send("ann", batch("p2", ["N"])) == "OK accepted 1"
+    expect send(batch("p1", ["L1", "L2"])) == "OK accepted 2"
+    expect send(batch("p2", ["N"])) == "OK accepted 1"
     wait(100ms)
     reply = simulate(() => {
-      heard = send("first", "RUSH p2\nLABELS p1")
+      heard = send("RUSH p2\nLABELS p1", from: "first", timeout: 10s)
       wait(500ms)
       heard
     })
@@ -314,7 +314,7 @@ test "whatever fails, a rush that got OK stands, and each label comes out once" 
     // The printer may be killed too, and left off. It then loses its record, which may stop a
     // batch.
     wait(1m)
-    if send("bo", "PRINTER") == "OK no_answer" { host("printer").start() }
+    if send("PRINTER", from: "bo") == "OK no_answer" { host("printer").start() }
     stops = ["p2", "p1"].count(name => settled(name).ends_with(" why=no_record"))
     if reply.starts_with("OK p2 queued") and reply.ends_with("2 waiting * L2") {
       expect batches_out() == ["p1", "p2", "p1"] or (stops > 0 and batches_out().size < 3)

@@ -1,6 +1,6 @@
 // These tests play the spooler, against the real main on a simulated network.
-import server/scenarios { checkpoint, write_bytes }
-import /share/frame { Frame }
+import server/scenarios { checkpoint }
+import /src/helpers { exchange, framed }
 
 with scenarios
 
@@ -9,21 +9,15 @@ fn with_printer(flags: [Str], scene: fn()) {
   scenarios.run(main, settings: settings + flags, scene)
 }
 
-fn framed(sequence: Int, message: Str) -> Text { frame.encode(Frame { sequence, message }) }
-
-fn send(connection: Str, line: Str) -> Text {
-  write_bytes(connection, line, 1s).bytes().utf8_lossy()
-}
-
 test "a label comes out once, however its frame is damaged or repeated" {
   with_printer([], () => {
     since = checkpoint()
     print = framed(2, "PRINT R-1 p1 1 X1:1")
-    expect send("link", framed(1, "ASK *")) == framed(1, "REPORT R-1 *")
-    expect send("link", print.replace("X1:1", "X1:7")) == ""
-    expect send("link", print.replace("\n", "\r\n")) == ""
-    expect send("link", "{"x".repeat(600)}\n") == ""
-    expect send("link", print + print) == framed(2, "REPORT R-2 R-1 p1 1 X1:1")
+    expect exchange("link", framed(1, "ASK *")) == framed(1, "REPORT R-1 *")
+    expect exchange("link", print.replace("X1:1", "X1:7")) == ""
+    expect exchange("link", print.replace("\n", "\r\n")) == ""
+    expect exchange("link", "{"x".repeat(600)}\n") == ""
+    expect exchange("link", print + print) == framed(2, "REPORT R-2 R-1 p1 1 X1:1")
     expect since.output() == "R-1 p1 1 X1:1\n"
   })
 }
@@ -31,26 +25,26 @@ test "a label comes out once, however its frame is damaged or repeated" {
 test "a frame has 512 bytes at most, with its newline" {
   with_printer([], () => {
     padded = framed(1, "PRINT R-1 p1 {"0".repeat(485)}1 N")
-    expect padded.size == 513 and send("link", padded) == ""
-    expect send("link", framed(1, "PRINT R-1 p1 {"0".repeat(484)}1 N")) != ""
+    expect padded.size == 513 and exchange("link", padded) == ""
+    expect exchange("link", framed(1, "PRINT R-1 p1 {"0".repeat(484)}1 N")) != ""
   })
 }
 
 test "a question waits for a print that has begun" {
   with_printer(["--print-time", "2500ms"], () => {
-    expect send("first", framed(1, "PRINT R-1 p1 1 N")) == ""
-    expect send("second", framed(1, "ASK R-1")) == ""
-    expect send("second", "") == framed(1, "REPORT R-2 R-1 p1 1 N")
+    expect exchange("first", framed(1, "PRINT R-1 p1 1 N")) == ""
+    expect exchange("second", framed(1, "ASK R-1")) == ""
+    expect exchange("second", "") == framed(1, "REPORT R-2 R-1 p1 1 N")
   })
 }
 
 test "a print that's overtaken by a question on a later connection never happens" {
   with_printer(["--fault", "1=delay_command"], () => {
     since = checkpoint()
-    expect send("first", framed(1, "PRINT R-1 p1 1 N")) == ""
-    expect send("second", framed(1, "ASK R-1")) == framed(1, "REPORT R-1 R-1")
+    expect exchange("first", framed(1, "PRINT R-1 p1 1 N")) == ""
+    expect exchange("second", framed(1, "ASK R-1")) == framed(1, "REPORT R-1 R-1")
     scenarios.wait(15s)
-    expect send("second", framed(2, "ASK R-1")) == framed(2, "REPORT R-1 R-1")
+    expect exchange("second", framed(2, "ASK R-1")) == framed(2, "REPORT R-1 R-1")
     expect since.output() == ""
   })
 }
@@ -59,7 +53,7 @@ test "each fault does what its name says" {
   fault = each(Fault.all)
   with_printer(["--fault", "1={fault.name}"], () => {
     since = checkpoint()
-    reply = send("link", framed(1, "PRINT R-1 p1 1 N"))
+    reply = exchange("link", framed(1, "PRINT R-1 p1 1 N"))
     intact = framed(1, "REPORT R-2 R-1 p1 1 N")
     expect match fault {
       :lose_command | :damage_command | :delay_command => reply == ""
