@@ -26,6 +26,11 @@ pub fn unsummed(message: [u8], left_out: [u8]) -> List<Line> {
   [:unsummed(copy message, copy left_out)]
 }
 
+// A report on R-2 that's malformed, since no batch can have that name.
+pub const foreign_job = "REPORT R-3 R-2 Job#7 1 test page"
+
+pub fn not_utf8() -> List<u8> { concat(["REPORT R-9 R-1 a 1 10", [0xb5], "F"]) }
+
 pub data Printer {
   machine: Machine = Machine("R", 100),
   connection: Int = 0,
@@ -117,6 +122,7 @@ pub fn Printer.unplug(edit self) {
   @awaiting = none
 }
 
+// Runs the scene once batch a, of three labels, and then b, of one, have been accepted.
 pub fn with_batches(scene: fn(edit Printer), is_plugged_in: Bool = true) {
   with_spooler(() => {
     var printer = Printer {}
@@ -125,4 +131,21 @@ pub fn with_batches(scene: fn(edit Printer), is_plugged_in: Bool = true) {
     expect send(batch("b", ["Q1"])) == "OK accepted 1"
     scene(edit printer)
   })
+}
+
+pub const second_is_stopped = "OK a stopped labels=3 done=1 kept=0 label=2 blank=R-2 why=bad_report"
+
+// Expects that bad replies have stopped a at its second label.
+pub fn expect_stop() {
+  expect send("WAIT a") == second_is_stopped
+  expect send("LABELS a") == "OK 3\n1 done R-1 X1:1\n2 unclear R-2 X1:2\n3 waiting * X1:3"
+}
+
+// Answers properly from here on, and expects that each label of a and b has been sent just once.
+pub fn expect_finish(edit printer: Printer) {
+  printer.work()
+  expect send("WAIT a") == "OK a finished labels=3 done=3 kept=0"
+  expect send("LABELS a") == "OK 3\n1 done R-1 X1:1\n2 done R-2 X1:2\n3 done R-3 X1:3"
+  expect send("LABELS b") == "OK 1\n1 done R-4 Q1"
+  expect printer.count("PRINT") == 4
 }
