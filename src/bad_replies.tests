@@ -26,7 +26,7 @@ test "a report that can't be read stops its batch, which stays stopped until it'
   })
 }
 
-test "so does a report about another blank" {
+test "a report about another blank stops its batch, and a REPRINT lets that go on" {
   with_batches(printer => {
     printer.work(about_second: saying(other_blank))
     expect_stop()
@@ -58,7 +58,7 @@ test "replies with a wrong checksum stop nothing" {
   })
 }
 
-test "silence and a closed connection neither add to the count nor clear it" {
+test "silence and a closed connection neither add to the count of bad replies nor clear it" {
   with_batches(printer => {
     printer.work_until("R-2")
     printer.answer([])
@@ -96,7 +96,7 @@ test "a printer that garbles everything stops just one batch" {
   })
 }
 
-test "an ASK doesn't count if a usable reply follows its bad one, nor twice if that's repeated" {
+test "a bad reply doesn't count if a usable one follows it, nor twice if it's repeated" {
   with_batches(printer => {
     bad = saying(each(foreign_job, other_blank))
     printer.work_until("R-2")
@@ -106,7 +106,7 @@ test "an ASK doesn't count if a usable reply follows its bad one, nor twice if t
   })
 }
 
-test "a usable report clears the count, even if it only says that the label didn't come out" {
+test "a usable report clears the count of bad replies, even if the label didn't come out" {
   with_batches(printer => {
     printer.work_until("R-2")
     printer.answer([], obeys: false)
@@ -120,7 +120,7 @@ test "a usable report clears the count, even if it only says that the label didn
   })
 }
 
-test "a message that's missing or isn't UTF-8 is a bad reply too" {
+test "a message that's missing or isn't UTF-8 is a bad reply" {
   with_batches(printer => {
     printer.work(about_second: each([Line.no_message], saying(not_utf8())))
     expect_stop()

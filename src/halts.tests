@@ -154,7 +154,7 @@ test "a label that came out before a cancel is done" {
   })
 }
 
-test "one that didn't is canceled, and its blank stays used" {
+test "a label that didn't come out before a cancel is canceled, and its blank stays used" {
   with_batches(printer => {
     printer.work_until("R-2")
     cancel_in_outage(edit printer)
@@ -170,7 +170,7 @@ test "one that didn't is canceled, and its blank stays used" {
   })
 }
 
-test "one that jammed stays unclear, whether the cancel or the stop comes first" {
+test "a label that jammed stays unclear, whether the cancel or the stop comes first" {
   with_batches(printer => {
     if each(true, false) {
       printer.work_until("R-2")
@@ -190,7 +190,7 @@ test "one that jammed stays unclear, whether the cancel or the stop comes first"
   })
 }
 
-test "so does one that only gets bad replies" {
+test "a canceled batch's label stays unclear if it only gets bad replies" {
   with_batches(printer => {
     printer.work_until("R-2")
     expect send("CANCEL a") == "OK a queued labels=3 done=1 kept=0 then=canceled"
@@ -242,7 +242,7 @@ test "the printer is idle as soon as the line is empty, whatever the spooler was
   })
 }
 
-test "it isn't idle after a release, though the last report found the line empty" {
+test "the printer isn't idle after a release, though the last report found the line empty" {
   with_batches(printer => {
     report = printer.act()
     expect send("CANCEL a").starts_with("OK") and send("HOLD b").starts_with("OK")

@@ -286,21 +286,21 @@ const endings: List<Action> = [
 ]
 
 // Drawn actions seldom meet in this way, so here they're all tried.
-test "it agrees on any two orders for a sent label, however that label is then settled" {
+test "the plain list agrees on any two orders for a sent label, however it's then settled" {
   sent: List<Action> = [:submit(:q, false), :report(:a, :nothing)]
   orders: List<Action> = [:order(:p, each(Order.all)), :order(:p, each(Order.all))]
   after: List<Action> = [:answer(:p, :reprint, none), :order(:p, :release), :report(:c, :nothing)]
   compare("L1", sent + orders + [each(endings)] + after)
 }
 
-test "it agrees on a rush past a sent label, whatever is then asked for that label's batch" {
+test "the plain list agrees on a rush past a sent label, whatever is then asked for its batch" {
   rushed: List<Action> = [:submit(:q, false), :submit(:r, true), :report(:a, :nothing), :rush(:r)]
   request = each(Action.rush(:p), :order(:p, :hold), :order(:p, :release), :order(:p, :cancel))
   after: List<Action> = [:rush(:q), :answer(:p, :reprint, none), :print(:c, :d, :this_label)]
   compare("L1", rushed + [request, each(endings)] + after)
 }
 
-test "it agrees on any two reports about the loaded blank" {
+test "the plain list agrees on any two reports about the loaded blank" {
   said: List<Action> = [:volunteer(:a, each(Record.all)), :volunteer(:a, each(Record.all))]
   compare("L1", said + [:print(:b, :c, :this_label)])
 }

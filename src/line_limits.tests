@@ -67,7 +67,7 @@ test "a line that's too long for a frame is a bad reply, up to 65,536 bytes" {
   expect_stop_for(long_report(each(513, 635, 65_536)))
 }
 
-test "it's dropped if its checksum is wrong, and a longer one is a broken connection" {
+test "a long line is no reply if its checksum is wrong, or it has over 65,536 bytes" {
   expect_no_effect(each(unsummed(long_report(634), "x"), saying(long_report(65_537))))
 }
 
@@ -114,7 +114,9 @@ test "whatever a line says, it's only usable up to 512 bytes, and only a reply u
   expect_judged_by_size(size)
 }
 
-test "those limits are exact" { expect_judged_by_size(each(512, 513, 65_536, 65_537)) }
+test "the limits of 512 and 65,536 bytes on a line are exact" {
+  expect_judged_by_size(each(512, 513, 65_536, 65_537))
+}
 
 test "a long line that's damaged or bad doesn't hide the report that follows it" {
   with_batches(printer => {

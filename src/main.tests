@@ -123,7 +123,7 @@ test "a hold or a cancel gets no OK until it's on disk, and nor does a repeat of
   })
 }
 
-test "nor does a rush, or a repeat of that" {
+test "a rush gets no OK until it's on disk, and nor does a repeat of it" {
   with_spooler(() => {
     status = "p2 queued labels=1 done=0 kept=0"
     for name in ["p1", "p2"] { expect send(batch(name, ["N"])) == "OK accepted 1" }

@@ -105,7 +105,7 @@ test "a rushed batch that's held and released joins the end of the line" {
   })
 }
 
-test "so does one that stops and goes on" {
+test "a rushed batch that stops and goes on joins the end of the line" {
   with_three(printer => {
     expect send("RUSH c") == "OK {c_queued}"
     printer.work_until("R-1")
@@ -150,7 +150,7 @@ test "a sent label is settled first, even after a restart, whether or not it had
   })
 }
 
-test "bad replies about that label stop its own batch, and the rushed one goes on" {
+test "bad replies about a sent label stop its own batch, and the rushed one goes on" {
   with_three(printer => {
     rush_past_sent_label(edit printer)
     printer.work(about_second: saying("HELLO"))

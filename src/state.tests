@@ -272,7 +272,7 @@ test "a blank that an older version printed on isn't used again" {
   expect step_for_offer(edit state, "A") == :used_blank
 }
 
-test "nor is one that it stopped on, even after a REPRINT" {
+test "a blank that an older version stopped on isn't used again, even after a REPRINT" {
   var state = State {}
   _ = state.submit("p1", ["L1"])
   _ = state.hear(offer)
@@ -282,7 +282,7 @@ test "nor is one that it stopped on, even after a REPRINT" {
   expect step_for_offer(edit state, "B") == :used_blank
 }
 
-test "nor is one that it had sent a label for, once that's canceled" {
+test "a blank that an older version sent a label for isn't used again once that's canceled" {
   var state = State {}
   _ = state.submit("p1", ["L1"])
   _ = state.submit("p2", ["N"])

@@ -80,7 +80,7 @@ test "a REPRINT that's repeated doesn't double a label whose roll was put back" 
 
 // ## A printer that says that the loaded blank is printed on, on the bench
 
-test "nothing is sent for that blank, and printing goes on once it's taken out" {
+test "nothing is sent for a blank that's said to be printed on, until it's taken out" {
   with_batches(printer => {
     for _ in 0..3 { printer.answer(saying("REPORT R-1 R-1 old 1 K9")) }
     expect printer.count("PRINT") == 0 and printer.command() == Command.ask(none)
