@@ -64,6 +64,21 @@ fn expect_printed_once(name: Str, texts: [Str]) {
   }
 }
 
+// Sends the request and lets the spooler work for a while. This runs many times, with a crash, a
+// power loss, a bad disk or a bad network at each step. Returns the reply, if there was one.
+fn send_despite_failures(request: Str, work_time: Duration) -> Text {
+  reply = simulate(() => {
+    heard = send(request, from: "first", timeout: 10s)
+    wait(work_time)
+    heard
+  })
+
+  // The printer may have been killed too, and left off. It then loses its record, which may stop a
+  // batch. If it's still running, this does nothing.
+  host("printer").start()
+  reply
+}
+
 const three: [Str] = ["PE", "PE", "Q1 16A"]
 
 test "no fault of the link skips or doubles a label, or stops the batch" {
@@ -167,16 +182,10 @@ test "batches that are sent at once come out whole, one after another" {
   })
 }
 
-// This runs many times, with a crash, a power loss, a bad disk or a bad network at each step.
 test "whatever fails, each label comes out once" {
   with_shop("--print-time 50ms", () => {
     request = batch("p1", ["L1", "L2"])
-    first = simulate(() => {
-      reply = send(request, from: "first", timeout: 10s)
-      wait(1s)
-      reply
-    })
-
+    first = send_despite_failures(request, 1s)
     second = send(request, from: "second")
     expect second == "OK repeated 2" or (second == "OK accepted 2" and first != second)
     see_through("p1")
@@ -198,7 +207,9 @@ fn expect_halt(reply: Str) {
   _ = settled("p1")
   wait(15s)
   expect came_out().size <= promised(reply)
-  for line in send("LABELS p1", from: "auditor").lines() {
+  listing = send("LABELS p1", from: "auditor")
+  expect listing.starts_with("OK ")
+  for line in listing.lines() {
     [number, "canceled", ..] = line.words().list() else continue
     expect not came_out().any(printed => printed.words().get(2) == number)
   }
@@ -240,12 +251,7 @@ test "whatever fails, only the label that was sent comes out after a hold or a c
   word = each("HOLD", "CANCEL")
   with_shop("--print-time 50ms", () => {
     expect send(batch("p1", three)) == "OK accepted 3"
-    first = simulate(() => {
-      reply = send("{word} p1", from: "first", timeout: 10s)
-      wait(1s)
-      reply
-    })
-
+    first = send_despite_failures("{word} p1", 1s)
     expect_halt(if first.starts_with("OK") { first } else { send("{word} p1", from: "second") })
     if word == "HOLD" {
       expect send("RELEASE p1", from: "second").starts_with("OK")
@@ -305,16 +311,7 @@ test "whatever fails, a rush that got OK stands, and each label comes out once" 
     expect send(batch("p1", ["L1", "L2"])) == "OK accepted 2"
     expect send(batch("p2", ["N"])) == "OK accepted 1"
     wait(100ms)
-    reply = simulate(() => {
-      heard = send("RUSH p2\nLABELS p1", from: "first", timeout: 10s)
-      wait(500ms)
-      heard
-    })
-
-    // The printer may be killed too, and left off. It then loses its record, which may stop a
-    // batch.
-    wait(1m)
-    if send("PRINTER", from: "bo") == "OK no_answer" { host("printer").start() }
+    reply = send_despite_failures("RUSH p2\nLABELS p1", 500ms)
     stops = ["p2", "p1"].count(name => settled(name).ends_with(" why=no_record"))
     if reply.starts_with("OK p2 queued") and reply.ends_with("2 waiting * L2") {
       expect batches_out() == ["p1", "p2", "p1"] or (stops > 0 and batches_out().size < 3)
