@@ -12,6 +12,13 @@ const evidence = Report { loaded: "C", about: "B", printed: second }
 const no_record = Report { ..evidence, printed: none }
 const still_loaded = Report { ..evidence, loaded: "B" }
 
+// Returns the store's rule that's broken by going from one state to the other.
+fn rule_broken_between(before: State, after: State) -> Text? {
+  var tx = saved_state.fake_tx("", Moment.epoch())
+  saved_state.run_rules(before, after, edit tx)
+  tx.broken_rule.map(rule => "{rule.text()}")
+}
+
 // Returns the rule that this edit breaks, once the first of a batch's three labels is done on A,
 // and these reports have been heard.
 fn rule_broken(reports: [Report], make_edit: fn(edit State)) -> Text? {
@@ -20,10 +27,9 @@ fn rule_broken(reports: [Report], make_edit: fn(edit State)) -> Text? {
   print_next(edit before, "A")
   for report in reports { _ = before.hear(report) }
 
-  var after = copy before, tx = saved_state.fake_tx("", Moment.epoch())
+  var after = copy before
   make_edit(edit after)
-  saved_state.run_rules(before, after, edit tx)
-  tx.broken_rule.map(rule => "{rule.text()}")
+  rule_broken_between(before, after)
 }
 
 fn is_allowed(make_edit: fn(edit State)) -> Bool { rule_broken([], make_edit) is none }
@@ -177,7 +183,7 @@ test "a cancel can't be undone, and its stop can't be answered for" {
   var batch = before.batch("p1")
   _ = before.control("p1", :cancel)
 
-  var after = copy before, tx = saved_state.fake_tx("", Moment.epoch())
+  var after = copy before
   if each(true, false) {
     after.put_batch("p1", batch, :control(:release))
   } else {
@@ -185,8 +191,7 @@ test "a cancel can't be undone, and its stop can't be answered for" {
     after.put_batch("p1", batch, :verdict(1, "B", :reprint))
   }
 
-  saved_state.run_rules(before, after, edit tx)
-  expect tx.broken_rule.map(rule => "{rule.text()}") == disobeyed
+  expect rule_broken_between(before, after) == disobeyed
 }
 
 test "a sent label can't be marked canceled unless its blank is unprinted and still loaded" {
@@ -252,10 +257,9 @@ test "a stop from before blanks were recorded can be answered after another labe
   print_next(edit before, "B")
   before.batches.put("p1", stopped)
 
-  var after = copy before, tx = saved_state.fake_tx("", Moment.epoch())
+  var after = copy before
   _ = after.resolve("p1", 1, "B", :reprint)
-  saved_state.run_rules(before, after, edit tx)
-  expect tx.broken_rule is none and after.blanks.has("B")
+  expect rule_broken_between(before, after) is none and after.blanks.has("B")
 }
 
 // ## Data from before blanks were recorded
@@ -335,8 +339,6 @@ test "a blank is taken exactly if it's new, whichever version saved the data" (
       used.push(blank)
     }
 
-    var tx = saved_state.fake_tx("", Moment.epoch())
-    saved_state.run_rules(before, state, edit tx)
-    expect tx.broken_rule is none
+    expect rule_broken_between(before, state) is none
   }
 }

@@ -6,22 +6,22 @@ from concurrent.futures import ThreadPoolExecutor
 
 from harness import expect, expect_printed_once, printer, request, spooler, submit
 
+# As many texts as a batch may have, each as long as it may be.
+LARGEST = [f"{i:05} ".ljust(200, "x") for i in range(10_000)]
+
 
 def largest_batch():
     name = "n" * 64
-    texts = [f"{i:05} ".ljust(200, "x") for i in range(10_000)]
     with printer("largest.txt"), spooler("largest", "5s") as process:
-        expect(submit(name, [*texts, "one more"]), ["ERR size"])
-        expect(submit(name, texts), ["OK accepted 10000"])
-        expect(submit(name, texts), ["OK repeated 10000"])
-        expect_printed_once(name, texts, "largest.txt")
+        expect(submit(name, [*LARGEST, "one more"]), ["ERR size"])
+        expect(submit(name, LARGEST), ["OK accepted 10000"])
+        expect(submit(name, LARGEST), ["OK repeated 10000"])
+        expect_printed_once(name, LARGEST, "largest.txt")
         process.terminate()
         expect(process.wait(10), 0)
 
 
 def largest_batch_held_and_canceled():
-    texts = [f"{i:05} ".ljust(200, "x") for i in range(10_000)]
-
     def halt(word, standing):
         """Returns how many labels are done once that has taken effect."""
         time.sleep(0.3)
@@ -34,7 +34,7 @@ def largest_batch_held_and_canceled():
 
     with printer("halted.txt", "--print-time", "20ms"):
         with spooler("halted", "5s"):
-            expect(submit("big", texts), ["OK accepted 10000"])
+            expect(submit("big", LARGEST), ["OK accepted 10000"])
             done = halt("HOLD", "held")
             expect(submit("urgent", ["Q1"]), ["OK accepted 1"])
             expect_printed_once("urgent", ["Q1"], "halted.txt")
@@ -48,16 +48,15 @@ def largest_batch_held_and_canceled():
     with open("halted.txt", encoding="utf-8") as file:
         rows = [line.split(" ", 3) for line in file.read().splitlines()]
     printed = [f"{number} done {blank} {text}" for blank, name, number, text in rows if name == "big"]
-    canceled = [f"{i + 1} canceled * {texts[i]}" for i in range(done, 10_000)]
+    canceled = [f"{i + 1} canceled * {LARGEST[i]}" for i in range(done, 10_000)]
     expect(listed, ["OK 10000", *printed, *canceled])
 
 
 def rush_in_longest_line():
-    texts = [f"{i:05} ".ljust(200, "x") for i in range(10_000)]
     names = [f"panel-{i}" for i in range(9_998)]
 
     with spooler("rushed", "5s"), ThreadPoolExecutor(20) as pool:
-        expect(submit("big", texts), ["OK accepted 10000"])
+        expect(submit("big", LARGEST), ["OK accepted 10000"])
         shares = ["\n".join(f"BATCH {name}\nLABEL N\nEND" for name in names[i::20]) for i in range(20)]
         expect(sum(pool.map(request, shares), []), ["OK accepted 1"] * len(names))
         expect(submit("urgent", ["K1", "K2"]), ["OK accepted 2"])
