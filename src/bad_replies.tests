@@ -1,5 +1,5 @@
 // What the spooler does when the printer prints properly, but its replies are garbled.
-import server/scenarios { set_disk_fault }
+import server/scenarios { checkpoint, set_disk_fault }
 import /share/message { Command }
 import ./bench {
   expect_finish, expect_stop, foreign_job, Line, not_utf8, saying, second_is_stopped, with_batches,
@@ -124,6 +124,26 @@ test "a message that's missing or isn't UTF-8 is a bad reply" {
   with_batches(printer => {
     printer.work(about_second: each([Line.no_message], saying(not_utf8())))
     expect_stop()
+  })
+}
+
+test "a jam and bad replies each stop a batch, which is logged once and answered for by itself" {
+  with_batches(printer => {
+    jammed = "a stopped labels=3 done=1 kept=0 label=2 blank=R-2 why=no_record"
+    garbled = "b stopped labels=1 done=0 kept=0 label=1 blank=R-3 why=bad_report"
+    since = checkpoint()
+    printer.work_until("R-2")
+    printer.machine.jam()
+    printer.work_until("R-3")
+    for _ in 0..4 { printer.answer(saying("HELLO")) }
+    expect send("WAIT a") == "OK {jammed}"
+    expect send("WAIT b") == "OK {garbled}"
+
+    expect send("HOLD b") == "OK {garbled} then=held"
+    expect send("KEEP b 1 R-3") == "OK b finished labels=1 done=0 kept=1"
+    expect send("BATCHES") == "OK 1\n{jammed}"
+    expect since.log_lines().filter(line => line.contains(" stopped "))
+      == ["batch a stopped at label 2: no_record", "batch b stopped at label 1: bad_report"]
   })
 }
 

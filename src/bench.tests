@@ -15,6 +15,7 @@ pub type Line =
   | saying(List<u8>)  // This message, with the right checksum and number.
   | about(BlankId?)  // The proper report, but for the blank that it names.
   | unsummed(message: List<u8>, left_out: List<u8>)  // The checksum stops after the message.
+  | with_zeros  // The proper report, with two zeros before the frame's number and the label's.
   | no_message
   | wrong_checksum
   | wrong_number
@@ -40,6 +41,15 @@ pub data Printer {
 
 fn checked(body: [u8], left_out: [u8] = []) -> List<u8> {
   concat([codec.hex(crc.crc32(0, body).be_bytes()), " ", body, left_out, "\n"])
+}
+
+fn with_zeros(report: Report) -> Text {
+  blanks = Report { ..report, printed: none }.encode()
+  if report.printed is some(job) {
+    "{blanks} {job.batch} 00{job.number} {job.text}"
+  } else {
+    blanks
+  }
 }
 
 // Sends the bytes, and waits for the next frame, on this connection or a new one.
@@ -83,6 +93,7 @@ pub fn Printer.reply(edit self, report: Report, lines: [Line] = [:proper]) {
     :unsummed(text, left_out) => checked(concat(["{sequence} ", text]), left_out)
     :wrong_checksum => checked("{sequence} {report.encode()}").replace("REPORT", "RAPORT")
     :about(about) => checked("{sequence} {Report { ..report, about }.encode()}")
+    :with_zeros => checked("00{sequence} {with_zeros(report)}")
     :no_message => checked("{sequence}")
     :wrong_number =>
       checked("{sequence - 1} REPORT R-3 R-1 a 1 X1:1") + checked("{sequence + 9} HELLO")

@@ -1,4 +1,4 @@
-// Lines from the printer that are nearly right, but for their last byte or their size.
+// Lines from the printer that are nearly right, but for their last byte, their zeros or their size.
 import server/scenarios
 import /share/message { Command }
 import ./bench {
@@ -55,6 +55,15 @@ test "a report with a space after it is a bad reply, so the label isn't sent aga
     printer.machine.jam()
     printer.work()
     expect send("LABELS b") == "OK 1\n1 done R-3 Q1"
+  })
+}
+
+test "zeros before a frame's number and a label's change nothing" {
+  with_batches(printer => {
+    for _ in 0..6 { printer.answer([:with_zeros]) }
+    expect printer.count("ASK") == 3 and printer.count("PRINT") == 3
+    expect send("STATUS a") == "OK a finished labels=3 done=3 kept=0"
+    expect_finish(edit printer)
   })
 }
 

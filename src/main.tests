@@ -30,6 +30,28 @@ test "a name can be sent again, but only with the same labels" {
   })
 }
 
+test "an empty batch leaves the connection open, and names that differ in case are two batches" {
+  with_spooler(() => {
+    refusal = write_bytes("ann", "BATCH a\nEND\n", 1s)
+    expect refusal.bytes() == "ERR size\n" and not refusal.is_closed()
+    expect send(batch("a", ["N"])) == "OK accepted 1"
+    expect send(batch("A", ["PE"])) == "OK accepted 1"
+    expect send("BATCHES")
+      == "OK 2\na queued labels=1 done=0 kept=0\nA queued labels=1 done=0 kept=0"
+  })
+}
+
+test "a text is measured in bytes, and may be a soft hyphen, but has no mark of direction" {
+  with_spooler(() => {
+    longest = "µ".repeat(100)
+    expect send(batch("a", [longest, "\u{ad}"])) == "OK accepted 2"
+    expect send("LABELS a") == "OK 2\n1 waiting * {longest}\n2 waiting * \u{ad}"
+    expect send(batch("b", ["{longest}x"]), from: "bo") == "ERR text"
+    expect send(batch("b", ["X1\u{202e}:1"]), from: "cy") == "ERR text"
+    expect send("STATUS b") == "ERR missing"
+  })
+}
+
 test "when technicians send the same batch at once, it's accepted once" {
   with_spooler(() => {
     replies =

@@ -18,10 +18,14 @@ def running(command, **options):
             process.kill()
 
 
+def spooler_command(data, timeout, listen=SPOOLER):
+    flags = ["--listen", listen, "--printer", PRINTER, "--data", data, "--timeout", timeout]
+    return [os.environ["PROGRAM"], *flags]
+
+
 @contextlib.contextmanager
 def spooler(data, timeout, log=None):
-    flags = ["--listen", SPOOLER, "--printer", PRINTER, "--data", data, "--timeout", timeout]
-    with running([os.environ["PROGRAM"], *flags], stdout=subprocess.PIPE, stderr=log) as process:
+    with running(spooler_command(data, timeout), stdout=subprocess.PIPE, stderr=log) as process:
         assert process.stdout.readline().startswith(b"listening on"), "the spooler didn't start"
         yield process
 

@@ -1,10 +1,12 @@
 #!/usr/bin/env python3
 """Runs the built spooler and printer, for what a simulation can't show: real sockets, real kills
 and the largest batch."""
+import subprocess
 import time
 from concurrent.futures import ThreadPoolExecutor
 
-from harness import expect, expect_printed_once, printer, request, spooler, submit
+from harness import PORT, expect, expect_printed_once, printer, request
+from harness import spooler, spooler_command, submit
 
 # As many texts as a batch may have, each as long as it may be.
 LARGEST = [f"{i:05} ".ljust(200, "x") for i in range(10_000)]
@@ -70,6 +72,19 @@ def rush_in_longest_line():
             expect(request("LABELS urgent"), ["OK 2", "1 done R-1 K1", "2 done R-2 K2"])
 
 
+def second_spooler():
+    def exit_code(*options):
+        return subprocess.run(spooler_command(*options), timeout=30).returncode
+
+    other_port = f"127.0.0.1:{PORT + 2}"
+    with spooler("first", "5s"):
+        expect(submit("a", ["X1:1", "X1:2", "X1:3"]), ["OK accepted 3"])
+        expect(exit_code("first", "5s", other_port), 3)
+        expect(exit_code("second", "5s"), 1)
+        expect(exit_code("second", "0s", other_port), 2)
+        expect(request("STATUS a"), ["OK a queued labels=3 done=0 kept=0"])
+
+
 def noise_and_kills():
     names = [f"panel-{i}" for i in range(20)]
     texts = ["PE", "PE", "C1 10µF", " X1:4 ", "END"]
@@ -92,4 +107,5 @@ def noise_and_kills():
 largest_batch()
 largest_batch_held_and_canceled()
 rush_in_longest_line()
+second_spooler()
 noise_and_kills()
