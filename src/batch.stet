@@ -59,7 +59,7 @@ pub fn Batch.standing(self) -> Standing {
 }
 
 // Whether the spooler can work on it now.
-pub fn Batch.is_ready(self) -> Bool { @standing() is :queued }
+pub fn Batch.is_queued(self) -> Bool { @standing() is :queued }
 
 // Whether it may still have labels to print.
 pub fn Batch.is_unfinished(self) -> Bool { @standing() is :queued | :stopped | :held }
@@ -80,7 +80,7 @@ pub type Step =
   | canceled  // It didn't come out, and now it won't.
   | out_of_blanks
   | used_blank  // The loaded blank has been used, or is said to be printed on. Nothing is sent.
-  | ignored     // The report is about something else, or the batch isn't ready.
+  | ignored     // The report is about something else, or the batch isn't queued.
 
 // Acts on the printer's latest report. `job` is the current label.
 pub fn Batch.hear(edit self, job: Job, report: Report) -> Step {
@@ -124,7 +124,7 @@ pub fn Batch.hear(edit self, job: Job, report: Report) -> Step {
   // Nothing that the printer says moves a batch that has stopped.
   claim if old @stage is :stopped(_, _) { result is :ignored and self == old self }
 
-  if not @is_ready() { return :ignored }
+  if not @is_queued() { return :ignored }
   :sent(blank) = @stage else {
     loaded = report.loaded else return :out_of_blanks
     if report.about == loaded and report.printed is not none { return :used_blank }

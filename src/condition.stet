@@ -1,7 +1,7 @@
 // How printing is going, which tells a technician why the queue isn't moving. It isn't saved.
 
 pub type Condition =
-  | idle  // No batch is in line.
+  | idle  // No batch is queued.
   | printing
   | no_answer   // The printer can't be reached, or didn't acknowledge a frame in time.
   | bad_report  // It replies, but nothing that it says can be used.

@@ -46,7 +46,7 @@ fn spelled(blank: Blank?) -> Text { blank?.name else "*" }
 fn PlainBatch.number(self) -> Int { @finished.size + 1 }
 fn PlainBatch.is_finished(self) -> Bool { @finished.size == @texts.size }
 fn PlainBatch.is_over(self) -> Bool { @is_finished() or @is_canceled }
-fn PlainBatch.is_ready(self) -> Bool { not @is_over() and not @is_held and @doubt is none }
+fn PlainBatch.is_queued(self) -> Bool { not @is_over() and not @is_held and @doubt is none }
 fn PlainBatch.job(self) -> Text { "{@name.name} {@number()} {@texts[@finished.size]}" }
 
 fn PlainBatch.status(self) -> Text {
@@ -105,8 +105,8 @@ fn Plain.submit(edit self, name: Name, texts: List<Text>) {
 
 // A label that was sent is seen through before any other is begun.
 fn Plain.find_next(self) -> Int? {
-  @batches.find_where(each => each.is_ready() and each.blank is not none)
-    else @batches.find_where(each => each.is_ready())
+  @batches.find_where(each => each.is_queued() and each.blank is not none)
+    else @batches.find_where(each => each.is_queued())
 }
 
 fn Plain.report(edit self, loaded: Blank?, record: Record, volunteers: Bool = false) {
@@ -145,10 +145,10 @@ fn Plain.report(edit self, loaded: Blank?, record: Record, volunteers: Bool = fa
   }
 
   first.settle()
-  if first.blank is some(blank) and first.is_ready() {
+  if first.blank is some(blank) and first.is_queued() {
     expect sent == framed(2, "PRINT {blank.name} {first.job()}")
   } else {
-    expect sent == if @batches.any(each => each.is_ready()) { framed(2, "ASK *") } else { "" }
+    expect sent == if @batches.any(each => each.is_queued()) { framed(2, "ASK *") } else { "" }
   }
 }
 
@@ -232,7 +232,7 @@ fn Plain.rush(edit self, name: Name) {
   }
 
   expect send(request) == "OK {target.status()}"
-  if not target.is_ready() { return }
+  if not target.is_queued() { return }
   @batches.remove(at)
   @batches.insert(0, target)
 }
@@ -245,7 +245,7 @@ fn Plain.expect_listings(self) {
 
   unfinished = @batches.filter(each => not each.is_over()).map(each => "\n{each.status()}")
   expect send("BATCHES") == "OK {unfinished.size}{unfinished.join("")}"
-  if not @batches.any(each => each.is_ready()) { expect send("PRINTER") == "OK idle" }
+  if not @batches.any(each => each.is_queued()) { expect send("PRINTER") == "OK idle" }
 }
 
 fn compare(text: LabelText, actions: [Action]) {

@@ -9,13 +9,13 @@
 import /share/label { BatchName, BlankId, Job, LabelNumber, LabelText }
 import /share/message { Command, Report }
 import ./batch { Control, Verdict }
-import ./state { Owner, State }
+import ./state { LabelId, State }
 
 // Someone else's labels, which never pass through the spooler, have this name.
 const stranger: BatchName = "stranger"
 
 // What a technician found when they looked for a stopped label.
-data Answer { label: Owner, blank: BlankId, verdict: Verdict }
+data Answer { label: LabelId, blank: BlankId, verdict: Verdict }
 
 // What the OK to a HOLD or a CANCEL told a technician: only the label that's sent may come out.
 data Promise { sent_for: BlankId?, is_final: Bool }
@@ -72,7 +72,7 @@ pub type Shop {
 
   // **A label that's shown as canceled didn't come out,** with the same exception as above.
   claim every _, job in @ink {
-    @has_denied or not @state.is_canceled(Owner { batch: job.batch, number: job.number })
+    @has_denied or not @state.is_canceled(LabelId { batch: job.batch, number: job.number })
   }
 
   // **A rushed batch waits for no other's waiting label,** and so for one label at most.
@@ -132,7 +132,7 @@ pub type Shop {
       and (answer.verdict is :keep) == is_on(@ink, answer.label, answer.blank)
   }
 
-fn is_on(ink: Map<BlankId, Job>, label: Owner, blank: BlankId) -> Bool {
+fn is_on(ink: Map<BlankId, Job>, label: LabelId, blank: BlankId) -> Bool {
   ink.get(blank) is some(job) and job.batch == label.batch and job.number == label.number
 }
 
@@ -143,11 +143,11 @@ spec fn is_inked(ink: Map<BlankId, Job>, blank: BlankId) -> Bool {
 // Whether the job is one of the saved labels, and this is the blank that LABELS shows for it.
 spec fn is_saved_on(state: State, job: Job, blank: BlankId) -> Bool {
   state.label_at(job.batch, job.number)?.text == job.text
-    and state.blank_of(Owner { batch: job.batch, number: job.number }) == blank
+    and state.blank_of(LabelId { batch: job.batch, number: job.number }) == blank
 }
 
-fn still_in_line(state: State, name: BatchName?) -> BatchName? {
-  if state.is_in_line(try name) { name } else { none }
+fn still_queued(state: State, name: BatchName?) -> BatchName? {
+  if state.standing_of(try name) == :queued { name } else { none }
 }
 
 pub fn Shop.new() -> Shop { Shop {} }
@@ -177,7 +177,7 @@ pub fn Shop.acknowledge(edit self, crashes: Bool) {
     @has_cut_in = true
   }
 
-  @rushed = still_in_line(@state, @rushed)
+  @rushed = still_queued(@state, @rushed)
 
   // The texts and the blanks that were saved stay as they were, so what came out still matches.
   prove @state.is_valid() and @state.batch_at(stranger) is none
@@ -189,7 +189,7 @@ pub fn Shop.acknowledge(edit self, crashes: Bool) {
   }
 
   prove every name, texts in @accepted { @state.has_texts(name, texts) }
-  prove every label: Owner {
+  prove every label: LabelId {
     if before.blank_of(label) is some(blank) { @state.blank_of(label) == blank }
   }
 
@@ -215,7 +215,7 @@ pub fn Shop.acknowledge(edit self, crashes: Bool) {
 pub fn Shop.give_up(edit self, blank: BlankId) {
   if @frames_passed != @frames.size { return }
   _ = @state.give_up(blank)
-  @rushed = still_in_line(@state, @rushed)
+  @rushed = still_queued(@state, @rushed)
 }
 
 // ## The printer
@@ -283,7 +283,7 @@ pub fn Shop.inspect(edit self, name: BatchName) {
   batch = @state.batch(name) catch _ { return }
   :stopped(blank, _) = batch.stage else return
   number = batch.current() else return
-  label = Owner { batch: name, number }
+  label = LabelId { batch: name, number }
   verdict: Verdict = if is_on(@ink, label, blank) { :keep } else { :reprint }
   @answers.push(Answer { label, blank, verdict })
 }
@@ -306,10 +306,10 @@ pub fn Shop.deliver_answer(edit self, index: Size) {
 // A HOLD, RELEASE, CANCEL or RUSH is saved. The reply may be lost, and then it promises nothing.
 pub fn Shop.control(edit self, name: BatchName, control: Control, hears_reply: Bool) {
   batch = @state.control(name, control) catch _ { return }
-  @rushed = if control is :rush and batch.is_ready() {
+  @rushed = if control is :rush and batch.is_queued() {
     name
   } else {
-    still_in_line(@state, @rushed)
+    still_queued(@state, @rushed)
   }
 
   was_final = @promises.get(name)?.is_final == true

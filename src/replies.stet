@@ -1,7 +1,7 @@
 // The wording of the replies that describe batches. README.md explains them.
 import /share/label { BatchName, LabelNumber, max_batch_size }
 import ./batch { Batch, Stage }
-import ./state { Named, Owner, State }
+import ./state { Named, LabelId, State }
 
 pub fn status(name: BatchName, batch: Batch) -> Text {
   standing = batch.standing()
@@ -77,11 +77,11 @@ spec fn line_for(state: State, name: BatchName, place: Int) -> [u8] {
   if not 1 <= place <= max_batch_size { return [] }
   number: LabelNumber = place
   label = state.label_at(name, number) else return []
-  blank = state.blank_of(Owner { batch: name, number })
+  blank = state.blank_of(LabelId { batch: name, number })
   word: [u8] = match label.outcome {
     some(:done(_)) => "done"
     some(:kept(_)) => "kept"
-    none if state.is_canceled(Owner { batch: name, number }) => "canceled"
+    none if state.is_canceled(LabelId { batch: name, number }) => "canceled"
     none if blank is none => "waiting"
     none => if state.stage_of(name) is some(:sent(_)) { "sent" } else { "unclear" }
   }

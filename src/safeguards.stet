@@ -105,23 +105,23 @@ spec fn State.owns_current_blank(self, name: BatchName) -> Bool {
 
 spec fn State.owns_final_blank(self, name: BatchName, number: LabelNumber) -> Bool {
   if @label_at(name, number)?.outcome is some(:done(blank) | :kept(blank)) {
-    @owner_of(blank) == Owner { batch: name, number }
+    @owner_of(blank) == LabelId { batch: name, number }
   }
 }
 
-pub spec fn State.owner_of(self, blank: BlankId) -> Owner? { @blanks.row(blank) }
+pub spec fn State.owner_of(self, blank: BlankId) -> LabelId? { @blanks.row(blank) }
 
 pub proof fn new_state_is_valid() { claim State {}.is_valid() }
 
 // **No blank is reported for two labels,** whatever the printer and the technicians say.
-pub proof fn no_blank_is_shared(state: State, first: Owner, second: Owner, blank: BlankId) {
+pub proof fn no_blank_is_shared(state: State, first: LabelId, second: LabelId, blank: BlankId) {
   require state.is_valid(), state.blank_of(first) == blank, state.blank_of(second) == blank
 
   claim first == second
 }
 
 // The blank that a label is finished on, or was sent for.
-pub spec fn State.blank_of(self, label: Owner) -> BlankId? {
+pub spec fn State.blank_of(self, label: LabelId) -> BlankId? {
   if @label_at(label.batch, label.number)?.outcome is some(:done(blank) | :kept(blank)) {
     return blank
   }

@@ -5,7 +5,7 @@ import server/saved_state
 import server/store
 import /share/label { BatchName, BlankId, Job, LabelNumber, LabelText }
 import /share/message { Report }
-import ./batch { Batch, Control, Halt, Stage, Step, Verdict }
+import ./batch { Batch, Control, Halt, Stage, Standing, Step, Verdict }
 import ./rejection { Rejection }
 
 // This also bounds the reply to BATCHES.
@@ -30,8 +30,8 @@ fn Label.blank(self) -> BlankId? {
   }
 }
 
-// The label that a blank was used for.
-pub data Owner { batch: BatchName, number: LabelNumber }
+// Names one label.
+pub data LabelId { batch: BatchName, number: LabelNumber }
 
 type Cause =
   | report(Report)
@@ -39,7 +39,8 @@ type Cause =
   | verdict(number: LabelNumber, blank: BlankId, verdict: Verdict)
   | control(Control)
 
-// The batches that are ready are printed in the order of their turns. A rush can make one negative.
+// The queued batches make up the *line*, and are printed in the order of their turns. A rush can
+// make a turn negative.
 pub data Entry { turn: Int, batch: Batch }
 
 data EntryIndexes {
@@ -51,7 +52,7 @@ data EntryIndexes {
 EntryIndexes is store.Indexes<BatchName, Entry> {
   fn add_keys(edit self, _name: BatchName, entry: Entry) {
     rank = if entry.batch.stage is :sent(_) { 0 } else { 1 }
-    if entry.batch.is_ready() { @line.add_unique((rank, entry.turn)) }
+    if entry.batch.is_queued() { @line.add_unique((rank, entry.turn)) }
     if entry.batch.is_unfinished() { @unfinished.add_unique(entry.turn) }
     if entry.batch.blank() is some(blank) { @blank.add(blank) }
   }
@@ -61,9 +62,9 @@ pub type State {
   batches: store.Table<BatchName, Entry, store.InMemory, EntryIndexes> = store.Table(),
   // Nothing is ever removed, so the labels are kept on disk.
   labels: store.Table<(BatchName, LabelNumber), Label, store.OnDisk, LabelIndexes> = store.Table(),
-  // Each blank that a label has been sent for. It's used for good, so a label never stops twice on
-  // the same one, and a verdict names just one stop.
-  blanks: store.Table<BlankId, Owner, store.OnDisk> = store.Table(),
+  // Each blank that a label has been sent for, and that label, its *owner*. A blank is used for
+  // good, so a label never stops twice on the same one, and a verdict names just one stop.
+  blanks: store.Table<BlankId, LabelId, store.OnDisk> = store.Table(),
   turns_given: Int = 0,
   // Why the latest batch to move did so. It's only here so that the rules can see it.
   causes: store.Table<BatchName, Cause, store.Unsaved> = store.Table(),
@@ -77,6 +78,10 @@ pub fn State.new() -> State { State {} }
 
 pub fn State.batch(self, name: BatchName) -> Batch {
   @batches.get(name)?.batch else fail Rejection.missing
+}
+
+pub fn State.standing_of(self, name: BatchName) -> Standing? {
+  @batches.get(name)?.batch.standing()
 }
 
 pub fn State.labels_of(self, name: BatchName) -> List<Label> {
@@ -105,7 +110,7 @@ pub fn State.labels_of(self, name: BatchName) -> List<Label> {
 
 pub data Named { name: BatchName, batch: Batch }
 
-// Returns the batches that are in line, stopped or held, in the order of their turns.
+// Returns the batches that are queued, stopped or held, in the order of their turns.
 pub fn State.unfinished(self) -> List<Named> {
   claim every name: BatchName {
     if @leads(name) { result.first()?.name == name }
@@ -208,7 +213,7 @@ pub fn State.resolve(
   if verdict is :keep { @finish_label(name, number, :kept(blank)) }
 
   // If the stop is older than the table of blanks, only the batch has remembered this one.
-  if not @blanks.has(blank) { @blanks.insert(blank, Owner { batch: name, number }) }
+  if not @blanks.has(blank) { @blanks.insert(blank, LabelId { batch: name, number }) }
   @put_batch(name, batch, :verdict(number, blank, verdict))
   batch
 }
@@ -228,7 +233,7 @@ pub fn State.control(edit self, name: BatchName, control: Control) -> Batch {
   claim identical(@labels, old @labels) and identical(@blanks, old @blanks)
   claim if succeeds
       and (old self).batch_at(name) is some(was)
-      and (result != was or (control is :rush and (old self).is_ready(name))) {
+      and (result != was or (control is :rush and (old self).is_queued(name))) {
     result.size == was.size
       and result.done == was.done
       and result.kept == was.kept
@@ -242,7 +247,7 @@ pub fn State.control(edit self, name: BatchName, control: Control) -> Batch {
   // **A rush puts a queued batch ahead of all others,** and changes nothing if it's there already.
   // The others keep their turns, by the claim above.
   claim if control is :rush and (old self).leads(name) { identical(self, old self) }
-  claim if succeeds and control is :rush and (old self).is_ready(name) {
+  claim if succeeds and control is :rush and (old self).is_queued(name) {
     if (old self).has_sound_turns() { @has_sound_turns() and @leads(name) }
   } else {
     @keeps_lead_of(old self)
@@ -254,19 +259,19 @@ pub fn State.control(edit self, name: BatchName, control: Control) -> Batch {
   var batch = before
   if not batch.control(control) { fail Rejection.canceled }
   if batch != before { @put_batch(name, batch, :control(control)) }
-  if control is :rush and batch.is_ready() { @move_to_front(name) }
+  if control is :rush and batch.is_queued() { @move_to_front(name) }
   batch
 }
 
 // It passes the stopped and held batches too, so that BATCHES lists it first.
 fn State.move_to_front(edit self, name: BatchName) {
   claim if (old self).leads(name) { identical(self, old self) }
-  claim if (old self).is_ready(name) and (old self).has_sound_turns() {
+  claim if (old self).is_queued(name) and (old self).has_sound_turns() {
     @has_sound_turns() and @leads(name)
   }
 
   (first, front) = @batches.all_by(it => it.unfinished).limit(1).to_list().first()
-    else panic("a batch that's in line is unfinished")
+    else panic("a queued batch is unfinished")
   if first == name { return }
   _ = @batches.update(name, entry => { entry.turn = front.turn - 1 })
   @note_cause(name, :control(:rush))
@@ -276,7 +281,7 @@ fn State.move_to_front(edit self, name: BatchName) {
 // printed. Any other keeps its turn.
 fn State.put_batch(edit self, name: BatchName, batch: Batch, take cause: Cause) {
   before = @batches.get(name) else panic("the batch was just read")
-  turn = if batch.is_ready() and not before.batch.is_ready() { @next_turn() } else { before.turn }
+  turn = if batch.is_queued() and not before.batch.is_queued() { @next_turn() } else { before.turn }
   @batches.put(name, Entry { turn, batch })
   @note_cause(name, cause)
 }
@@ -305,15 +310,11 @@ pub fn State.first_in_line(self) -> Named? {
   claim if result is some(first) {
     @batch_at(first.name) == first.batch and @is_first(first.name)
   } else {
-    every name: BatchName { not @is_ready(name) }
+    every name: BatchName { not @is_queued(name) }
   }
 
   (name, entry) = try @batches.all_by(it => it.line).limit(1).to_list().first()
   Named { name, batch: entry.batch }
-}
-
-pub fn State.is_in_line(self, name: BatchName) -> Bool {
-  @batches.get(name) is some(entry) and entry.batch.is_ready()
 }
 
 // A label, and what the printer's report meant for it.
@@ -330,7 +331,7 @@ pub fn State.hear(edit self, report: Report) -> Heard? {
       and @batches.differs_only_at(old @batches, job.batch)
       and @labels.differs_only_at(old @labels, (job.batch, job.number))
   } else {
-    identical(self, old self) and every name: BatchName { not @is_ready(name) }
+    identical(self, old self) and every name: BatchName { not @is_queued(name) }
   }
 
   claim every name: BatchName {
@@ -391,7 +392,7 @@ pub fn State.hear(edit self, report: Report) -> Heard? {
   claim if (old self).is_valid() { @is_valid() }
 
   Named { name, batch: before } = try @first_in_line()
-  number = before.current() else panic("a batch that's in line is unfinished")
+  number = before.current() else panic("a queued batch is unfinished")
   label = @labels.get((name, number)) else panic("a batch has all of its labels")
   job = Job { batch: name, number, text: label.text }
 
@@ -399,7 +400,7 @@ pub fn State.hear(edit self, report: Report) -> Heard? {
   step = batch.hear(job, report)
   if before.stage is :waiting and step is :print(blank) {
     if @is_used(blank) { return Heard { job, step: :used_blank } }
-    @blanks.insert(blank, Owner { batch: name, number })
+    @blanks.insert(blank, LabelId { batch: name, number })
   }
 
   if batch != before {
@@ -412,7 +413,7 @@ pub fn State.hear(edit self, report: Report) -> Heard? {
 }
 
 // Stops the first batch in line, if its label was sent for this blank. Returns that label.
-pub fn State.give_up(edit self, blank: BlankId) -> Owner? {
+pub fn State.give_up(edit self, blank: BlankId) -> LabelId? {
   // **The batch stops, and so leaves the line.** Its label keeps its blank.
   claim if result is some(label) {
     (old self).is_first(label.batch)
@@ -432,12 +433,12 @@ pub fn State.give_up(edit self, blank: BlankId) -> Owner? {
   claim if (old self).is_valid() { @is_valid() }
 
   Named { name, batch: before } = try @first_in_line()
-  number = before.current() else panic("a batch that's in line is unfinished")
+  number = before.current() else panic("a queued batch is unfinished")
   var batch = before
   if not batch.give_up(blank) { return none }
   _ = @batches.update(name, entry => { entry.batch = batch })
   @note_cause(name, :bad_replies(blank))
-  Owner { batch: name, number }
+  LabelId { batch: name, number }
 }
 
 // A blank that was used before the table of blanks existed only shows in a batch or a label. The
@@ -467,7 +468,7 @@ pub spec fn State.label_at(self, name: BatchName, number: LabelNumber) -> Label?
 
 // Whether LABELS shows it as canceled. Its batch's cancel has taken effect, and it's neither
 // finished nor unclear.
-pub spec fn State.is_canceled(self, label: Owner) -> Bool {
+pub spec fn State.is_canceled(self, label: LabelId) -> Bool {
   @batch_at(label.batch) is some(batch) and batch.halt == :canceled and match batch.stage {
     :waiting | :unprinted(_) => label.number > batch.done + batch.kept
     :stopped(_, _) => label.number > batch.done + batch.kept + 1
@@ -493,7 +494,7 @@ spec fn State.keeps_blanks_of(self, earlier: State) -> Bool {
 }
 
 // Whether the batch has labels left, and either has sent one or is free to.
-spec fn State.is_ready(self, name: BatchName) -> Bool {
+spec fn State.is_queued(self, name: BatchName) -> Bool {
   @batch_at(name) is some(batch)
     and batch.done + batch.kept < batch.size
     and (batch.stage is :sent(_) or (batch.stage is :waiting and batch.halt is none))
@@ -503,11 +504,11 @@ pub spec fn State.has_sent(self, name: BatchName) -> Bool { @stage_of(name) is s
 
 // Whether the batch is the one to work on. A sent label comes first, and then the earliest turn.
 spec fn State.is_first(self, name: BatchName) -> Bool {
-  @is_ready(name) and every other: BatchName {
+  @is_queued(name) and every other: BatchName {
     if @has_sent(name) != @has_sent(other) {
       @has_sent(name)
     } else {
-      not @is_ready(other) or @turn_of(name) <= @turn_of(other)
+      not @is_queued(other) or @turn_of(name) <= @turn_of(other)
     }
   }
 }
@@ -516,9 +517,9 @@ spec fn State.turn_of(self, name: BatchName) -> Int { @batches.row(name)?.turn e
 
 spec fn State.is_listed(self, name: BatchName) -> Bool { @batch_at(name)?.is_unfinished() == true }
 
-// Whether the batch is in line, and ahead of every other that BATCHES lists.
+// Whether the batch is queued, and ahead of every other that BATCHES lists.
 pub spec fn State.leads(self, name: BatchName) -> Bool {
-  @is_ready(name) and every other: BatchName {
+  @is_queued(name) and every other: BatchName {
     if other != name and @is_listed(other) { @turn_of(name) < @turn_of(other) }
   }
 }
@@ -541,7 +542,7 @@ pub spec fn State.has_sound_turns(self) -> Bool {
 spec fn State.keeps_lead_of(self, earlier: State) -> Bool {
   if earlier.has_sound_turns() {
     @has_sound_turns() and every name: BatchName {
-      if earlier.leads(name) and @is_ready(name) { @leads(name) }
+      if earlier.leads(name) and @is_queued(name) { @leads(name) }
     }
   }
 }

@@ -107,7 +107,7 @@ test "a stopped batch can't go on without a verdict on that stop" {
 test "bad replies only stop the batch whose label was sent for their blank" {
   expect rule_broken([offer], state => {
     expect state.give_up("A") is none
-    expect state.give_up("B") == Owner { batch: "p1", number: 2 }
+    expect state.give_up("B") == LabelId { batch: "p1", number: 2 }
     expect state.give_up("B") is none
   }) is none
 
@@ -146,7 +146,8 @@ test "a used blank can't be taken again or forgotten" {
 
   freed = "a blank that's used stays with its label"
   expect rule_broken([], state => state.blanks.remove("A")) == freed
-  expect rule_broken([], state => state.blanks.put("A", Owner { batch: "p1", number: 2 })) == freed
+  expect rule_broken([], state => state.blanks.put("A", LabelId { batch: "p1", number: 2 }))
+    == freed
   expect rule_broken([offer, each(no_record, still_loaded)], state => {
     _ = state.resolve("p1", 2, "B", :reprint)
     state.blanks.remove("B")
@@ -210,7 +211,7 @@ test "a hold can't move a label" {
   }) == unfair
 }
 
-test "a report is ignored when no batch is in line" {
+test "a report is ignored when no batch is queued" {
   var state = State {}
   expect state.hear(Report { loaded: "A", about: none, printed: none }) is none
 }

@@ -149,12 +149,12 @@ fn wait_for_batch(edit connection: listener.Connection, name: BatchName) -> Batc
   deadline = Clock.monotonic() + max_wait
   loop {
     batch = database.state().batch(name)
-    if not batch.is_ready() or Clock.monotonic() >= deadline or listener.is_draining() {
+    if not batch.is_queued() or Clock.monotonic() >= deadline or listener.is_draining() {
       return batch
     }
 
     // A shutdown doesn't end this wait, so it's kept short.
-    news = database.watch(state => not state.is_in_line(name))
+    news = database.watch(state => state.standing_of(name) != :queued)
     _ = connection.wait_for(news.key, 1s, () => news.is_due())
   }
 }
