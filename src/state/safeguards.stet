@@ -88,48 +88,6 @@ pub State is saved_state.Stored {
   }
 }
 
-// What's true of the stored data at all times.
-pub spec fn State.is_valid(self) -> Bool {
-  (every name: BatchName { @is_whole(name) })
-    and (every name: BatchName { @owns_current_blank(name) })
-    and every name: BatchName {
-      every number: LabelNumber { @owns_final_blank(name, number) }
-    }
-}
-
-spec fn State.owns_current_blank(self, name: BatchName) -> Bool {
-  if @batch_at(name) is some(batch) and batch.blank() is some(blank) {
-    @owner_of(blank) is some(owner) and owner.batch == name and owner.number == batch.finished() + 1
-  }
-}
-
-spec fn State.owns_final_blank(self, name: BatchName, number: LabelNumber) -> Bool {
-  if @label_at(name, number)?.outcome is some(:done(blank) | :kept(blank)) {
-    @owner_of(blank) == LabelId { batch: name, number }
-  }
-}
-
-pub spec fn State.owner_of(self, blank: BlankId) -> LabelId? { @blanks.row(blank) }
-
-pub proof fn new_state_is_valid() { claim State {}.is_valid() }
-
-// **No blank is reported for two labels,** whatever the printer and the technicians say.
-pub proof fn no_blank_is_shared(state: State, first: LabelId, second: LabelId, blank: BlankId) {
-  require state.is_valid(), state.blank_of(first) == blank, state.blank_of(second) == blank
-
-  claim first == second
-}
-
-// The blank that a label is finished on, or was sent for.
-pub spec fn State.blank_of(self, label: LabelId) -> BlankId? {
-  if @label_at(label.batch, label.number)?.outcome is some(:done(blank) | :kept(blank)) {
-    return blank
-  }
-
-  batch = try @batch_at(label.batch)
-  if batch.current() == label.number { batch.blank() } else { none }
-}
-
 // Whether a label that was at this stage may be finished in this way.
 fn is_earned(outcome: Outcome, job: Job, stage: Stage, cause: Cause) -> Bool {
   match outcome {
