@@ -1,6 +1,6 @@
 // The stored data: its tables, and the ways to read and write their rows. The parts in state/ have
 // the changes to it, the rules that every change follows, and the terms that the claims use.
-part state/changes, state/printing, state/safeguards, state/terms, proofs/state
+part state/changes, state/printing, state/older_data, state/safeguards, state/terms, proofs/state
 
 import server/saved_state
 import server/store
@@ -13,20 +13,6 @@ import ./rejection { Rejection }
 pub type Outcome = done(BlankId) | kept(BlankId)
 
 pub data Label { text: LabelText, outcome: Outcome? = none }
-data LabelIndexes { blank: store.Index<BlankId> }
-
-LabelIndexes is store.Indexes<(BatchName, LabelNumber), Label> {
-  fn add_keys(edit self, _key: (BatchName, LabelNumber), label: Label) {
-    if label.blank() is some(blank) { @blank.add(blank) }
-  }
-}
-
-// The blank that it was finished on.
-fn Label.blank(self) -> BlankId? {
-  match try @outcome {
-    :done(blank) | :kept(blank) => blank
-  }
-}
 
 // Names one label.
 pub data LabelId { batch: BatchName, number: LabelNumber }
@@ -44,7 +30,7 @@ pub data Entry { turn: Int, batch: Batch }
 data EntryIndexes {
   line: store.Index<(Int, Int)>,
   unfinished: store.Index<Int>,
-  blank: store.Index<BlankId>,
+  blank: store.Index<BlankId>,  // Only state/older_data.stet needs this.
 }
 
 EntryIndexes is store.Indexes<BatchName, Entry> {

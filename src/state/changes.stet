@@ -91,9 +91,7 @@ pub fn State.resolve(
   var batch = @batch(name)
   if not batch.resolve(number, blank, verdict) { fail Rejection.stale }
   if verdict is :keep { @finish_label(name, number, :kept(blank)) }
-
-  // If the stop is older than the table of blanks, only the batch has remembered this one.
-  if not @blanks.has(blank) { @blanks.insert(blank, LabelId { batch: name, number }) }
+  @record_older_blank(blank, LabelId { batch: name, number })
   @put_batch(name, batch, :verdict(number, blank, verdict))
   batch
 }

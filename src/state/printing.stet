@@ -139,15 +139,8 @@ pub fn State.give_up(edit self, blank: BlankId) -> LabelId? {
   LabelId { batch: name, number }
 }
 
-// A blank that was used before the table of blanks existed only shows in a batch or a label. The
-// rows are tested again because a proof doesn't know what an index on disk holds.
 fn State.is_used(self, blank: BlankId) -> Bool {
   claim if @owner_of(blank) is not none { result } else if @is_valid() { not result }
 
-  @blanks.has(blank)
-    or @batches
-      .all_with_key(it => it.blank, blank)
-      .to_list()
-      .any(row => row.1.batch.blank() == blank)
-    or @labels.all_with_key(it => it.blank, blank).to_list().any(row => row.1.blank() == blank)
+  @blanks.has(blank) or @older_data_shows(blank)
 }
