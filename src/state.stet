@@ -27,6 +27,14 @@ type Cause =
 // make a turn negative.
 pub data Entry { turn: Int, batch: Batch }
 
+// The line is sorted by rank, and then by turn. A batch whose label is sent comes first, since the
+// printer's next report is about that label, and no other may take its blank.
+type Rank = label_sent | label_waiting
+
+fn Entry.rank(self) -> Rank {
+  if @batch.stage is :sent(_) { :label_sent } else { :label_waiting }
+}
+
 data EntryIndexes {
   line: store.Index<(Int, Int)>,
   unfinished: store.Index<Int>,
@@ -35,8 +43,7 @@ data EntryIndexes {
 
 EntryIndexes is store.Indexes<BatchName, Entry> {
   fn add_keys(edit self, _name: BatchName, entry: Entry) {
-    rank = if entry.batch.stage is :sent(_) { 0 } else { 1 }
-    if entry.batch.is_queued() { @line.add_unique((rank, entry.turn)) }
+    if entry.batch.is_queued() { @line.add_unique((Int(entry.rank()), entry.turn)) }
     if entry.batch.is_unfinished() { @unfinished.add_unique(entry.turn) }
     if entry.batch.blank() is some(blank) { @blank.add(blank) }
   }
@@ -114,7 +121,7 @@ pub fn State.unfinished(self) -> List<Named> {
 
 // A batch that comes back into line joins its end, so that it doesn't cut into one that's being
 // printed. Any other keeps its turn.
-fn State.put_batch(edit self, name: BatchName, batch: Batch, take cause: Cause) {
+fn State.put_batch(edit self, name: BatchName, take batch: Batch, take cause: Cause) {
   before = @batches.get(name) else panic("the batch was just read")
   turn = if batch.is_queued() and not before.batch.is_queued() { @next_turn() } else { before.turn }
   @batches.put(name, Entry { turn, batch })

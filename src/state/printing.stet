@@ -1,9 +1,8 @@
 // The changes that follow from the printer's replies.
 part of state
 
-// A batch whose label is sent comes first, whatever its turn, until `hear` or `give_up` settles it.
-// The printer's next report is about that label, and no other may take its blank. A batch whose
-// label is waiting may be passed, or taken out of line, at any time.
+// Returns the batch to work on. If its label is sent, it stays first until `hear` or `give_up`
+// settles that. If its label is waiting, it may be passed, or taken out of line, at any time.
 pub fn State.first_in_line(self) -> Named? {
   claim if result is some(first) {
     @batch_at(first.name) == first.batch and @is_first(first.name)
@@ -101,11 +100,7 @@ pub fn State.hear(edit self, report: Report) -> Heard? {
     @blanks.insert(blank, LabelId { batch: name, number })
   }
 
-  if batch != before {
-    _ = @batches.update(name, entry => { entry.batch = batch })
-    @note_cause(name, :report(report))
-  }
-
+  if batch != before { @put_batch(name, batch, :report(report)) }
   if step is :done(blank) { @finish_label(name, number, :done(blank)) }
   Heard { job, step }
 }
@@ -134,8 +129,7 @@ pub fn State.give_up(edit self, blank: BlankId) -> LabelId? {
   number = before.current() else panic("a queued batch is unfinished")
   var batch = before
   if not batch.give_up(blank) { return none }
-  _ = @batches.update(name, entry => { entry.batch = batch })
-  @note_cause(name, :bad_replies(blank))
+  @put_batch(name, batch, :bad_replies(blank))
   LabelId { batch: name, number }
 }
 
