@@ -38,7 +38,7 @@ claim never uses talk.save_batch except [talk.respond]
 claim never uses talk.save_verdict except [talk.respond]
 claim never uses talk.save_control except [talk.respond]
 claim never uses spool.save_report except [spool.run]
-claim never uses spool.save_stop except [spool.work_through_queue]
+claim never uses spool.save_stop except [spool.Spool.ask]
 claim never uses Batch.give_up except [State.give_up]
 claim never uses Batch.hear except [State.hear]
 claim never uses Batch.resolve except [State.resolve]

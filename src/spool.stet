@@ -1,7 +1,6 @@
-// Feeds the queued labels to the printer. It keeps nothing of its own between labels, so a lost
+// Feeds the queued labels to the printer. Only the saved data says where a label stands, so a lost
 // acknowledgment, a broken connection and a restart are all mended in one way: by asking the
 // printer about the blank that was saved. If that keeps getting bad replies, the batch stops.
-import backoff
 import error
 import settings
 import tasks
@@ -10,16 +9,24 @@ import /share/label { BlankId }
 import /share/message { Command, Report }
 import ./condition { Condition, Gauge }
 import ./link { BadReply, Link }
+import ./pace { Pace }
 import ./saving
 import ./state { database, Heard, State }
-
-const first_retry_delay = 100ms
-const max_retry_delay = 2s
 
 // A batch stops once this many ASKs about its label's blank have got only bad replies.
 const max_bad_asks = 3
 
+type Spool {
+  printer: settings.Peer,
+  timeout: Duration,
+  pace: Pace = Pace(),
+  bad_asks: Int = 0,  // Only `ask` uses this.
+}
+
 type NotSaved { cause: error.Error }
+
+// Bad replies have stopped a batch. Its ASK wasn't acknowledged, so the connection has to end.
+type GaveUp {}
 
 // Runs until it's canceled.
 pub fn run(printer: settings.Peer, timeout: Duration) {
@@ -47,87 +54,84 @@ pub fn run(printer: settings.Peer, timeout: Duration) {
   // The only reports that are acted on are the printer's latest.
   claim before save_report(report) { last Link.exchange returned latest and latest == report }
 
-  var retries = backoff.Backoff.new(Int.max_value(), first_retry_delay, max_retry_delay)
-
-  // Any usable report clears this. A label is only sent on one, so each starts a count of its own.
-  var bad_asks = 0
+  var spool = Spool { printer, timeout }
   while not tasks.is_canceled() {
-    work_through_queue(printer, timeout, edit retries, edit bad_asks) catch e {
+    {
+      if wait_for_work() { spool.work_through_queue() }
+    } catch e {
       if tasks.is_canceled() { return }
       match e {
-        NotSaved(failure) => note_failure(:storage_failed, failure.cause)
-        BadReply(_) => note_failure(:bad_report, error.other("the printer's reply can't be used"))
-        error.Error(cause) => note_failure(:no_answer, cause)
+        GaveUp(_) => _ = spool.pace.after_try(:printing)
+        NotSaved(failure) => spool.pace.after_failure(:storage_failed, failure.cause)
+        BadReply(_) =>
+          spool.pace.after_failure(:bad_report, error.other("the printer's reply can't be used"))
+        error.Error(cause) => spool.pace.after_failure(:no_answer, cause)
       }
-
-      _ = retries.wait()
     }
   }
 }
 
-// A failure that lasts is only logged once.
-fn note_failure(condition: Condition, cause: error.Error) {
-  if Gauge.set(condition) { Log.line("printing was interrupted: {cause}") }
+// Returns true once a batch is queued, or false if the task is canceled first.
+fn wait_for_work() -> Bool {
+  while not tasks.is_canceled() {
+    work = database.watch(state => state.first_in_line() is not none)
+    if work.is_due() {
+      if Gauge.condition() is :idle { _ = Gauge.set(:printing) }
+      return true
+    }
+
+    _ = Gauge.set(:idle)
+    _ = work.key.wait_until(forever, () => work.is_due())
+  }
+
+  false
 }
 
-// Waits for a batch, and then stays connected to the printer until the queue is empty, or a frame
-// isn't acknowledged.
-fn work_through_queue(
-  printer: settings.Peer,
-  timeout: Duration,
-  edit retries: backoff.Backoff,
-  edit bad_asks: Int,
-) {
+// Stays connected to the printer until the line is empty, or a frame isn't acknowledged.
+fn Spool.work_through_queue(edit self) {
   // No frame follows one that wasn't acknowledged. The next call opens a new connection.
   claim before Link.exchange(_, _) { not Link.exchange failed _ }
 
+  var printer = link.connect(@printer, @timeout)
+  while database.state().first_in_line() is some(first) {
+    report = @ask(edit printer, first.batch.blank())
+    condition = try_label(edit printer, report)
+    if not @pace.after_try(condition) or condition is :idle { return }
+  }
+}
+
+// Asks about the blank that the first label in line was sent for, if any. Stops that label's batch
+// if this is one bad reply too many.
+fn Spool.ask(edit self, edit printer: Link, sent_for: BlankId?) -> Report {
   // **A bad link stops no batch.** Without a report, it takes a bad reply to an ASK about that
   // blank.
   claim before save_stop(blank) { Link.exchange(_, Command.ask(blank)) failed BadReply {} }
 
-  work = database.watch(state => state.first_in_line() is not none)
-  if not work.is_due() {
-    _ = Gauge.set(:idle)
-    _ = work.key.wait_until(forever, () => work.is_due())
-    return
-  }
-
-  if Gauge.condition() is :idle { _ = Gauge.set(:printing) }
-  var printer_link = link.connect(printer, timeout)
-  while database.state().first_in_line() is some(first) {
-    sent_for = first.batch.blank()
-    condition = try_label(edit printer_link, sent_for, edit bad_asks) catch BadReply(failure) {
-      blank = sent_for else fail failure
-      if bad_asks < max_bad_asks { fail failure }
-      save_stop(blank)
-      _ = Gauge.set(:printing)
-      return retries.reset()
-    }
-
-    _ = Gauge.set(condition)
-    if condition is :idle { return retries.reset() }
-    if condition is :printing { retries.reset() } else if not retries.wait() { return }
-  }
-}
-
-// Takes the first label in line as far as it can go with one PRINT.
-fn try_label(edit printer: Link, sent_for: BlankId?, edit bad_asks: Int) -> Condition {
-  // Only a bad reply to the ASK about a sent label adds to the count, and only a report clears it.
-  claim bad_asks
+  // Only a bad reply about a sent label adds to the count, and only a report clears it. A label is
+  // only sent on a report, so each starts a count of its own.
+  claim @bad_asks
     == if Link.exchange returned _ {
       0
     } else if sent_for is not none and Link.exchange failed BadReply {} {
-      old bad_asks + 1
+      old @bad_asks + 1
     } else {
-      old bad_asks
+      old @bad_asks
     }
 
   report = printer.exchange(:ask(sent_for)) catch BadReply(failure) {
-    if sent_for is not none { bad_asks += 1 }
-    fail failure
+    blank = sent_for else fail failure
+    @bad_asks += 1
+    if @bad_asks < max_bad_asks { fail failure }
+    save_stop(blank)
+    fail GaveUp {}
   }
 
-  bad_asks = 0
+  @bad_asks = 0
+  report
+}
+
+// Acts on the reply to an ASK, and takes the first label in line as far as one PRINT can.
+fn try_label(edit printer: Link, report: Report) -> Condition {
   var heard = save_report(report) else return :idle
   if heard.step is :print(blank) {
     heard = save_report(printer.exchange(:print(blank, heard.job))) else return :idle
