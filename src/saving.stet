@@ -13,3 +13,14 @@ pub fn change<T: Copy + Owned, E: Copy + Owned>(f: saved_state.Edit<State, T, E>
     fail error.outcome_unknown("a change was stopped: {stop.reason}", :other, :store)
   }
 }
+
+// The same, but it may use the room that's held back from new batches, so that those which were
+// accepted can go on.
+pub fn change_even_if_full<T: Copy + Owned, E: Copy + Owned>(
+  f: saved_state.Edit<State, T, E>,
+) -> T {
+  change((state, tx) => {
+    tx.allow_when_full()
+    f(edit state, edit tx)
+  })
+}

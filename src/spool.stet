@@ -7,11 +7,12 @@ import tasks
 import server/saved_state
 import /share/label { BlankId }
 import /share/message { Command, Report }
+import ./batch { Doubt }
 import ./condition { Condition, Gauge }
 import ./link { BadReply, Link }
 import ./pace { Pace }
 import ./saving
-import ./state { database, Heard, State }
+import ./state { database, Heard, LabelId, State }
 
 // A batch stops once this many ASKs about its label's blank have got only bad replies.
 const max_bad_asks = 3
@@ -158,29 +159,30 @@ fn save_report(report: Report) -> Heard? {
 
   claim before State.hear(_, heard) { heard == report }
 
-  saving.change((state, tx) => {
-    tx.allow_when_full()  // Progress may use the room that's held back from new batches.
+  save_progress((state, tx) => {
     heard = state.hear(report)
     if heard is some(Heard { job, step: :stop(doubt) }) {
-      tx.log_after_commit("batch {job.batch} stopped at label {job.number}: {doubt.name}")
+      log_stop(edit tx, LabelId { batch: job.batch, number: job.number }, doubt)
     }
 
     heard
-  }) catch cause {
-    fail NotSaved { cause }
-  }
+  })
 }
 
 // Returns once the stop is on disk.
 fn save_stop(blank: BlankId) {
   claim before State.give_up(_, given_up) { given_up == blank }
 
-  saving.change((state, tx) => {
-    tx.allow_when_full()
-    if state.give_up(blank) is some(label) {
-      tx.log_after_commit("batch {label.batch} stopped at label {label.number}: bad_report")
-    }
-  }) catch cause {
-    fail NotSaved { cause }
-  }
+  save_progress((state, tx) => {
+    if state.give_up(blank) is some(label) { log_stop(edit tx, label, :bad_report) }
+  })
+}
+
+// The store and the link both fail with an error.Error, so this marks the store's.
+fn save_progress<T: Copy + Owned>(f: saved_state.Edit<State, T>) -> T {
+  saving.change_even_if_full(f) catch cause { fail NotSaved { cause } }
+}
+
+fn log_stop(edit tx: saved_state.Tx, label: LabelId, doubt: Doubt) {
+  tx.log_after_commit("batch {label.batch} stopped at label {label.number}: {doubt.name}")
 }

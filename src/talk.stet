@@ -68,23 +68,24 @@ fn respond(edit connection: listener.Connection, request: Request) -> Text {
     last save_batch returned submitted and result == "OK {submitted.name} {texts.size}"
   }
 
+  // The reply to LABELS is the listing of the batch that it names.
   claim if succeeds and request is :labels(name) {
     any replies.labels(_, listed) returned lines { listed == name and result == "OK {lines}" }
   }
 
-  // A stopped batch only gets the verdict that a technician sent.
-  claim before State.resolve(_, name, number, blank, verdict) {
+  // A stopped batch only gets the verdict that a technician sent, and the reply is what was saved.
+  claim before save_verdict(name, number, blank, verdict) {
     request == :resolve(name, number, blank, verdict)
+  }
+
+  claim if succeeds and request is :resolve(name, _, _, _) {
+    last save_verdict returned batch and shows_status(result, name, batch)
   }
 
   // A batch is only held, released, canceled or rushed on request, and the reply is what was saved.
   claim before save_control(name, control) { request == :control(name, control) }
   claim if succeeds and request is :control(name, _) {
-    last save_control returned batch
-      and last replies.status(shown_name, shown) returned status
-      and shown_name == name
-      and shown == batch
-      and result == "OK {status}"
+    last save_control returned batch and shows_status(result, name, batch)
   }
 
   match request {
@@ -98,6 +99,14 @@ fn respond(edit connection: listener.Connection, request: Request) -> Text {
       "OK {replies.status(name, save_verdict(name, number, blank, verdict))}"
     :control(name, control) => "OK {replies.status(name, save_control(name, control))}"
   }
+}
+
+// Whether the reply is OK, with this batch's status.
+spec fn shows_status(reply: Str, name: BatchName, batch: Batch) -> Bool {
+  last replies.status(shown_name, shown) returned status
+    and shown_name == name
+    and shown == batch
+    and reply == "OK " + status
 }
 
 // A hold or a cancel can empty the line while the spooler is still waiting for the printer.
@@ -121,10 +130,19 @@ fn save_batch(name: BatchName, texts: [LabelText]) -> Submitted {
 
 // Returns the batch once the verdict is on disk.
 fn save_verdict(name: BatchName, number: LabelNumber, blank: BlankId, verdict: Verdict) -> Batch {
-  saving.change((state, tx) => {
-    tx.allow_when_full()
-    state.resolve(name, number, blank, verdict)
-  })
+  claim if succeeds {
+    any saved_state.Database<State>.change<Batch>(_, _) returned saved { saved == result }
+      and any State.resolve(_, _, _, _, _) returned batch { batch == result }
+  }
+
+  claim before State.resolve(_, saved_name, saved_number, saved_blank, saved_verdict) {
+    saved_name == name
+      and saved_number == number
+      and saved_blank == blank
+      and saved_verdict == verdict
+  }
+
+  saving.change_even_if_full((state, _) => state.resolve(name, number, blank, verdict))
 }
 
 // Returns the batch once the request is on disk.
@@ -138,10 +156,7 @@ fn save_control(name: BatchName, control: Control) -> Batch {
     saved_name == name and saved_control == control
   }
 
-  saving.change((state, tx) => {
-    tx.allow_when_full()
-    state.control(name, control)
-  })
+  saving.change_even_if_full((state, _) => state.control(name, control))
 }
 
 // Returns the batch once it has left the line, the time is up, or the server is shutting down.
