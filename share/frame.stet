@@ -27,28 +27,24 @@ pub fn decode(line: [u8]) -> Frame? {
       and body.cut(' ').1 == some(frame.message.bytes)
   }
 
-  body = try checked_body(line)
-  (sequence, message) = (try body.utf8()).cut(' ')
-  Frame { sequence: try sequence.to_int(), message: try message }
+  Checked { sequence, message } = try check(line)
+  Frame { sequence, message: try message }
 }
 
-// Returns the number of a line whose checksum is right, even if its message is missing or isn't
-// UTF-8.
-pub fn sequence_of(line: [u8]) -> Int? {
+// A line whose checksum is right. It has no message if that's missing or isn't UTF-8.
+pub data Checked { sequence: Int, message: Str? }
+
+// Takes a line without its newline, and returns none unless it has the right checksum and a number.
+pub fn check(line: [u8]) -> Checked? {
   claim every sequence: Int {
-    (result == sequence)
-      == (line.cut(' ').1 is some(body)
-        and line == line_for(body)
-        and parsed_int(body.cut(' ').0) == sequence)
+    (result?.sequence == sequence) == is_numbered(line, sequence)
   }
 
-  (try checked_body(line)).cut(' ').0.to_int()
-}
-
-fn checked_body(line: [u8]) -> [u8]? {
   (stated, rest) = line.cut(' ')
   body = try rest
-  if stated == checksum(body).bytes { body } else { none }
+  if stated != checksum(body).bytes { return none }
+  (number, message) = body.cut(' ')
+  Checked { sequence: try number.to_int(), message: message?.utf8() }
 }
 
 fn checksum(body: [u8]) -> Text {
@@ -67,6 +63,13 @@ pub spec fn body_for(sequence: Int, message: [u8]) -> [u8] {
 
 // The line that has this body and the right checksum, without its newline.
 pub spec fn line_for(body: [u8]) -> [u8] { checksum_of(body) + " " + body }
+
+// Whether the line has the right checksum and this number, whatever follows that.
+pub spec fn is_numbered(line: [u8], sequence: Int) -> Bool {
+  line.cut(' ').1 is some(body)
+    and line == line_for(body)
+    and parsed_int(body.cut(' ').0) == sequence
+}
 
 // A frame that arrives intact is read as it was written.
 pub proof fn intact_frame_is_read(frame: Frame, line: [u8]) {

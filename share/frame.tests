@@ -17,7 +17,7 @@ test "a line with the right checksum has its number, whatever follows" (
   rest: List<u8>,
 ) {
   body = each(concat(["{number} ", rest]), concat(["{number}"]))
-  expect sequence_of(concat([checksum(body), " ", body])) == number
+  expect check(concat([checksum(body), " ", body]))?.sequence == number
 }
 
 test "a frame with any one byte changed is refused" {
@@ -26,7 +26,7 @@ test "a frame with any one byte changed is refused" {
     for flipped_bits in 1..=255 {
       var damaged = copy line
       damaged[at] ^= u8(flipped_bits)
-      expect decode(damaged) is none and sequence_of(damaged) is none
+      expect decode(damaged) is none and check(damaged) is none
     }
   }
 }
