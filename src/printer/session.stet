@@ -23,10 +23,10 @@ pub fn handle_connection(edit connection: listener.Connection, print_time: Durat
       continue
     }
 
-    (_, command) = decode(line) else continue
-    output = match Faults.choose(command is :print(_, _)) {
-      none => session.reply_to(line)
-      some(fault) => session.reply_despite(fault, line) else return
+    request = decode(line) else continue
+    output = match Faults.choose(request.command is :print(_, _)) {
+      none => session.reply_to(request)
+      some(fault) => session.reply_despite(fault, request, line) else return
     }
 
     connection.send(output)
@@ -36,14 +36,16 @@ pub fn handle_connection(edit connection: listener.Connection, print_time: Durat
 
 data Session { number: Int, print_time: Duration }
 
-fn decode(line: [u8]) -> (Int, Command)? {
-  request = try frame.decode(line)
-  (request.sequence, try message.decode_command(request.message))
+data Request { sequence: Int, command: Command }
+
+fn decode(line: [u8]) -> Request? {
+  received = try frame.decode(line)
+  Request { sequence: received.sequence, command: try message.decode_command(received.message) }
 }
 
 // Acts on a frame. Returns the reply, which is empty if the frame is ignored.
-fn Session.reply_to(self, line: [u8]) -> List<u8> {
-  (sequence, command) = decode(line) else return []
+fn Session.reply_to(self, request: Request) -> List<u8> {
+  Request { sequence, command } = request
   answer = semaphore.with_permit(Mechanism, () => @run(sequence, command)) catch _ { return [] }
   report = answer else return []
   frame.encode(Frame { sequence, message: report.encode() }).into_bytes()
@@ -60,34 +62,39 @@ fn Session.run(self, sequence: Int, command: Command) -> Report? {
 }
 
 // Returns what reaches the spooler, or none if the connection is to be closed.
-fn Session.reply_despite(self, fault: Fault, line: [u8]) -> List<u8>? {
+fn Session.reply_despite(self, fault: Fault, request: Request, line: [u8]) -> List<u8>? {
   match fault {
     :lose_command => []
-    :damage_command => @reply_to(Faults.damage(line))
-    :repeat_command => @reply_to(line) + @reply_to(line)
-    :delay_command => if tasks.sleep(delay) is :woke { @reply_to(line) } else { none }
+    // The damaged line is read afresh, so that it's the checksum that has to catch it.
+    :damage_command => if decode(Faults.damage(line)) is some(damaged) {
+      @reply_to(damaged)
+    } else {
+      []
+    }
+    :repeat_command => @reply_to(request) + @reply_to(request)
+    :delay_command => if tasks.sleep(delay) is :woke { @reply_to(request) } else { none }
     :lose_reply => {
-      _ = @reply_to(line)
+      _ = @reply_to(request)
       []
     }
     :damage_reply => {
-      reply = @reply_to(line)
+      reply = @reply_to(request)
       if reply.is_empty() { reply } else { Faults.damage(reply) }
     }
     :repeat_reply => {
-      reply = @reply_to(line)
+      reply = @reply_to(request)
       reply + reply
     }
     :hang_up => {
-      _ = @reply_to(line)
+      _ = @reply_to(request)
       none
     }
     :jam => {
       Printer.jam()
-      @reply_to(line)
+      @reply_to(request)
     }
     :forget => {
-      _ = @reply_to(line)
+      _ = @reply_to(request)
       Printer.forget()
       []
     }
