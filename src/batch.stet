@@ -125,38 +125,47 @@ pub fn Batch.hear(edit self, job: Job, report: Report) -> Step {
   claim if old @stage is :stopped(_, _) { result is :ignored and self == old self }
 
   if not @is_queued() { return :ignored }
-  :sent(blank) = @stage else {
-    loaded = report.loaded else return :out_of_blanks
-    if report.about == loaded and report.printed is not none { return :used_blank }
-    @stage = :sent(loaded)
-    return :print(loaded)
-  }
-
-  if report.about != blank { return :ignored }
-  step = judge(blank, job, report)
-  match step {
-    :done(_) => {
-      @stage = :waiting
-      @done += 1
-    }
-    :stop(doubt) => @stage = :stopped(blank, doubt)
-    :print(_) if @halt == :canceled => {
-      @stage = :unprinted(blank)
-      return :canceled
-    }
-    :print(_) | :canceled | :out_of_blanks | :used_blank | :ignored => {}
-  }
-
-  step
+  if @stage is :sent(blank) { @settle_label(blank, job, report) } else { @begin_label(report) }
 }
 
-// Decides from the printer's report on a blank whether the job came out on it.
-fn judge(blank: BlankId, job: Job, report: Report) -> Step {
+// Gives a waiting label the blank that's loaded.
+fn Batch.begin_label(edit self, report: Report) -> Step {
+  loaded = report.loaded else return :out_of_blanks
+  if report.about == loaded and report.printed is not none { return :used_blank }
+  @stage = :sent(loaded)
+  :print(loaded)
+}
+
+// Moves a label that was sent for this blank, as the evidence says.
+fn Batch.settle_label(edit self, blank: BlankId, job: Job, report: Report) -> Step {
+  if report.about != blank { return :ignored }
+  match judge(blank, job, report) {
+    :came_out => {
+      @stage = :waiting
+      @done += 1
+      :done(blank)
+    }
+    :untouched if @halt == :canceled => {
+      @stage = :unprinted(blank)
+      :canceled
+    }
+    :untouched => :print(blank)
+    :unclear(doubt) => {
+      @stage = :stopped(blank, doubt)
+      :stop(doubt)
+    }
+  }
+}
+
+// What a report on a blank shows of the label that was sent for it.
+type Evidence = came_out | untouched | unclear(Doubt)
+
+fn judge(blank: BlankId, job: Job, report: Report) -> Evidence {
   is_loaded = report.loaded == blank
   match report.printed {
-    none => if is_loaded { :print(blank) } else { :stop(:no_record) }
-    some(_) if is_loaded => :stop(:still_loaded)
-    some(printed) => if printed == job { :done(blank) } else { :stop(:another_label) }
+    none => if is_loaded { :untouched } else { :unclear(:no_record) }
+    some(_) if is_loaded => :unclear(:still_loaded)
+    some(printed) => if printed == job { :came_out } else { :unclear(:another_label) }
   }
 }
 
