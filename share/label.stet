@@ -9,7 +9,8 @@ pub type BatchName = Text where is_word(it)
 // A label's place in its batch.
 pub type LabelNumber = Int where 1 <= it <= max_batch_size
 
-// What a label says. It has no control characters, so it can't break a line or a frame.
+// What a label says. It has no control characters or marks of direction, so it can't break a line
+// or a frame, or reorder how one is shown.
 pub type LabelText = Text where is_label_text(it)
 
 // The identifier of one physical label. No two have the same.

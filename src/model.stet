@@ -1,4 +1,4 @@
-// A proof that the rules in state.stet and batch.stet print each label of every batch exactly once,
+// A proof that the changes in state/ and batch.stet print each label of every batch exactly once,
 // or not at all once it's canceled. No program imports this.
 //
 // A Shop has the real State, and around it a model of the spooler's loop, the link, a printer, and

@@ -46,7 +46,10 @@ pub State is saved_state.Stored {
         and may_move(number, earlier.stage, batch.stage, outcome, cause)
     })
 
-    tx.guard_rule("a batch only moves as a report or a verdict allows", moves_are_fair)
+    tx.guard_rule(
+      "a batch only moves as a report, bad replies, a verdict or a control allows",
+      moves_are_fair,
+    )
 
     halts_are_kept = after.batches.all_changes(before.batches, (name, was, now) => {
       batch = now?.batch else return false

@@ -41,7 +41,7 @@ fn State.move_batch(edit self, report: Report) {
 }
 
 const unearned = "a label is only done on a report, or kept on a verdict"
-const unfair = "a batch only moves as a report or a verdict allows"
+const unfair = "a batch only moves as a report, bad replies, a verdict or a control allows"
 
 test "a label can't be marked done with no report" {
   expect rule_broken([offer], state => {
