@@ -80,12 +80,7 @@ pub proof fn intact_frame_is_read(frame: Frame, line: [u8]) {
   body = body_for(frame.sequence, frame.message)
   number = signed_decimal(frame.sequence)
   prove not checksum_of(body).has(' ')
-  cut_join(checksum_of(body), ' ', body)
   prove not number.has(' ')
-  cut_join(number, ' ', frame.message.bytes)
-  int_reads_back(frame.sequence, 0)
-  prove is_utf8(number)
-  utf8_join(number, " ")
 }
 
 // If any one byte of a line is changed, it's refused.
