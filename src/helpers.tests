@@ -13,7 +13,7 @@ pub fn with_spooler(scene: fn()) {
   scenarios.run(main.main, settings: flags("127.0.0.1"), scene)
 }
 
-// Cuts the spooler's power, and starts it again.
+// Cuts the spooler's power, and starts it again. The next `send` opens a new connection.
 pub fn restart() {
   power_loss()
   close("ann")
